@@ -34,3 +34,33 @@ test "a worker leaves only once their locks are off, and can do nothing after th
   expect site.unlock("ann", breaker) fails :off_shift("ann")
   expect site.leave("ann") fails :off_shift("ann")
 }
+
+test "a permit opens only when every point that it covers is locked" {
+  var (site, breaker) = site_with_breaker()
+  valve = site.add_point("valve", 1)
+  pump = site.add_permit("pump", [breaker, valve])
+  expect site.open_permit("cy", pump) fails :not_locked([_, _])
+  site.lock("ann", breaker)
+  expect site.open_permit("cy", pump) fails :not_locked([_])
+  expect site.close_permit("cy", pump) fails :not_active
+  site.lock("bo", valve)
+  site.open_permit("cy", pump)
+  expect site.open_permit("cy", pump) fails :already_active
+}
+
+test "the last lock stays on until every permit that covers its point is closed" {
+  var (site, breaker) = site_with_breaker()
+  pump = site.add_permit("pump", [breaker])
+  motor = site.add_permit("motor", [breaker])
+  site.lock("ann", breaker)
+  site.lock("bo", breaker)
+  site.open_permit("ann", pump)
+  site.open_permit("bo", motor)
+  site.unlock("ann", breaker)
+  expect site.unlock("bo", breaker) fails :last_lock(_, _)
+  site.close_permit("ann", pump)
+  expect site.unlock("bo", breaker) fails :last_lock(_, _)
+  site.close_permit("bo", motor)
+  site.unlock("bo", breaker)
+  expect site.points[breaker].locks.is_empty()
+}
