@@ -16,6 +16,7 @@ pub type Refusal =
   | off_shift(Worker)
   | already_locked(PointId)
   | hasp_full(PointId)
+  | no_hole_for_replacement(List<PointId>)
   | no_own_lock(PointId)
   | last_lock(PointId, PermitId)
   | locks_left(List<PointId>)
@@ -53,16 +54,6 @@ pub fn Site.add_permit(edit self, name: Str, take covers: List<PointId>) -> Perm
   PermitId.at(@permits, @permits.size - 1)
 }
 
-// Returns the points that carry a lock of this worker's, in the order in which they were added.
-pub fn Site.locked_by(self, worker: Worker) -> List<PointId> {
-  var held = List<PointId>()
-  for id: PointId, point in @points {
-    if point.locks.has(worker) { held.push(id) }
-  }
-
-  held
-}
-
 pub fn Site.arrive(edit self, worker: Worker) { @on_shift.add(worker) }
 
 pub fn Site.leave(edit self, worker: Worker) {
@@ -72,7 +63,7 @@ pub fn Site.leave(edit self, worker: Worker) {
   claim identical(@points, old @points)
 
   @check_on_shift(worker)
-  held = @locked_by(worker)
+  held = @points_where(point => point.locks.has(worker))
   if not held.is_empty() { fail Refusal.locks_left(held) }
   @on_shift.swap_remove(worker)
 }
@@ -138,6 +129,60 @@ pub fn Site.close_permit(edit self, worker: Worker, id: PermitId) {
   @permits[id].is_active = false
 }
 
+// The first half of a handover. The replacement applies a lock beside each of the outgoing
+// worker's, except where they have one already. Returns the points that got a new lock.
+pub fn Site.begin_handover(edit self, outgoing: Worker, replacement: Worker) -> List<PointId> {
+  spec has_room = every point in old @points {
+    if point.locks.has(outgoing) {
+      point.locks.has(replacement) or point.locks.size < point.holes
+    }
+  }
+
+  claim succeeds
+    == ((old @on_shift).has(outgoing) and (old @on_shift).has(replacement) and has_room)
+  claim if fails { identical(self, old self) }
+  claim if succeeds {
+    @points.size == (old @points).size
+      and every at, before in old @points { has_joined(before, @points[at], outgoing, replacement) }
+  }
+
+  @check_on_shift(outgoing)
+  @check_on_shift(replacement)
+  full = @points_where(point => point.awaits(replacement, outgoing) and point.is_full())
+  if not full.is_empty() { fail Refusal.no_hole_for_replacement(full) }
+
+  joined = @points_where(point => point.awaits(replacement, outgoing))
+  for edit point in @points {
+    if point.locks.has(outgoing) { point.locks.add(replacement) }
+  }
+
+  joined
+}
+
+// The second half of a handover, which can't be refused. The outgoing worker removes all of their
+// locks and goes off shift. Returns the points that lost a lock.
+pub fn Site.finish_handover(edit self, outgoing: Worker, replacement: Worker) -> List<PointId> {
+  require outgoing != replacement
+  require @points.all(point => point.locks.has(replacement) or not point.locks.has(outgoing))
+
+  claim @points.size == (old @points).size
+    and every at, before in old @points { has_left(before, @points[at], outgoing) }
+
+  held = @points_where(point => point.locks.has(outgoing))
+  for edit point in @points { point.locks.swap_remove(outgoing) }
+  @on_shift.swap_remove(outgoing)
+  held
+}
+
+fn Site.points_where(self, is_wanted: fn(Point) -> Bool) -> List<PointId> {
+  var found = List<PointId>()
+  for id: PointId, point in @points {
+    if is_wanted(point) { found.push(id) }
+  }
+
+  found
+}
+
 fn Site.active_permit_on(self, point: PointId) -> PermitId? {
   at = try @permits.find_where(permit => permit.is_active and permit.covers.has(point))
   PermitId.at(@permits, at)
@@ -149,6 +194,11 @@ fn Site.check_on_shift(self, worker: Worker) {
 
 fn Point.is_full(self) -> Bool { @locks.size >= @holes }
 
+// Returns true if the replacement has yet to apply a lock here, beside the outgoing worker's.
+fn Point.awaits(self, replacement: Worker, outgoing: Worker) -> Bool {
+  @locks.has(outgoing) and not @locks.has(replacement)
+}
+
 // Says that no lock has gone on or come off, except perhaps this worker's on this point.
 spec fn same_locks_but_one(before: [Point], after: [Point], worker: Worker, id: PointId) -> Bool {
   after.size == before.size and every at in 0..before.size {
@@ -156,4 +206,49 @@ spec fn same_locks_but_one(before: [Point], after: [Point], worker: Worker, id: 
       (tag == worker and at == Int(id)) or after[at].locks.has(tag) == before[at].locks.has(tag)
     }
   }
+}
+
+spec fn has_joined(before: Point, after: Point, outgoing: Worker, replacement: Worker) -> Bool {
+  every tag: Worker {
+    after.locks.has(tag)
+      == (before.locks.has(tag) or (tag == replacement and before.locks.has(outgoing)))
+  }
+}
+
+spec fn has_left(before: Point, after: Point, outgoing: Worker) -> Bool {
+  every tag: Worker {
+    after.locks.has(tag) == (before.locks.has(tag) and tag != outgoing)
+  }
+}
+
+// The two halves together move all of the outgoing worker's locks, and nobody else's, or else
+// change nothing. This is only here to be proved.
+pub fn handover_is_all_or_nothing(
+  before: Site,
+  outgoing: Worker,
+  replacement: Worker,
+) -> ProofOnly<Bool> {
+  require outgoing != replacement
+
+  claim result
+
+  var site = copy before
+  _ = site.begin_handover(outgoing, replacement) catch _ {
+    return proof_only(identical(site, before))
+  }
+
+  _ = site.finish_handover(outgoing, replacement)
+  proof_only(
+    site.points.size == before.points.size and every at,
+    point in before.points {
+      every tag: Worker {
+        site.points[at].locks.has(tag)
+          == if tag == replacement {
+            point.locks.has(replacement) or point.locks.has(outgoing)
+          } else {
+            tag != outgoing and point.locks.has(tag)
+          }
+      }
+    },
+  )
 }

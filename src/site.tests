@@ -64,3 +64,31 @@ test "the last lock stays on until every permit that covers its point is closed"
   site.unlock("bo", breaker)
   expect site.points[breaker].locks.is_empty()
 }
+
+test "in a handover the replacement's lock goes on before the worker's comes off" {
+  var (site, breaker) = site_with_breaker()
+  valve = site.add_point("valve", 2)
+  pump = site.add_permit("pump", [breaker, valve])
+  site.lock("ann", breaker)
+  site.lock("ann", valve)
+  site.lock("cy", valve)  // That fills the valve's hasp, but cy needs no second lock there.
+  site.open_permit("ann", pump)
+
+  expect site.begin_handover("ann", "cy") == [breaker]
+  expect site.points.all(point => point.locks == Set.of(["ann", "cy"]))
+  expect site.finish_handover("ann", "cy") == [breaker, valve]
+  expect site.points.all(point => point.locks == Set.of(["cy"]))
+  expect not site.on_shift.has("ann")
+}
+
+test "one full hasp stops the whole handover" {
+  var (site, breaker) = site_with_breaker()
+  valve = site.add_point("valve", 1)
+  site.lock("ann", breaker)
+  site.lock("ann", valve)
+  before = copy site
+  expect site.begin_handover("ann", "cy") fails :no_hole_for_replacement([_])
+  expect site.begin_handover("ann", "di") fails :off_shift("di")
+  expect site.begin_handover("di", "ann") fails :off_shift("di")
+  expect site == before
+}
