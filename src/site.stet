@@ -17,6 +17,7 @@ pub type Refusal =
   | already_locked(PointId)
   | hasp_full(PointId)
   | no_hole_for_replacement(List<PointId>)
+  | own_replacement
   | no_own_lock(PointId)
   | last_lock(PointId, PermitId)
   | locks_left(List<PointId>)
@@ -54,9 +55,15 @@ pub fn Site.add_permit(edit self, name: Str, take covers: List<PointId>) -> Perm
   PermitId.at(@permits, @permits.size - 1)
 }
 
+pub fn Site.lock_count(self, id: PointId) -> Size { @points[id].locks.size }
+
+pub fn Site.covered_by(self, id: PermitId) -> List<PointId> { @permits[id].covers }
+
+pub fn Site.snapshot(self) -> Site { self }
+
 pub fn Site.arrive(edit self, worker: Worker) { @on_shift.add(worker) }
 
-pub fn Site.leave(edit self, worker: Worker) {
+pub fn Site.leave(edit self, worker: Worker) fails Refusal {
   claim succeeds
     == ((old @on_shift).has(worker) and every point in old @points { not point.locks.has(worker) })
   claim if fails { identical(self, old self) }
@@ -68,7 +75,7 @@ pub fn Site.leave(edit self, worker: Worker) {
   @on_shift.swap_remove(worker)
 }
 
-pub fn Site.lock(edit self, worker: Worker, id: PointId) {
+pub fn Site.lock(edit self, worker: Worker, id: PointId) fails Refusal {
   spec before = (old self).points[id]
   claim succeeds
     == ((old @on_shift).has(worker)
@@ -84,7 +91,7 @@ pub fn Site.lock(edit self, worker: Worker, id: PointId) {
   @points[id].locks.add(worker)
 }
 
-pub fn Site.unlock(edit self, worker: Worker, id: PointId) {
+pub fn Site.unlock(edit self, worker: Worker, id: PointId) fails Refusal {
   spec before = (old self).points[id]
   spec is_needed = any permit in old @permits { permit.is_active and permit.covers.has(id) }
   spec is_own = (old @on_shift).has(worker) and before.locks.has(worker)
@@ -104,7 +111,7 @@ pub fn Site.unlock(edit self, worker: Worker, id: PointId) {
   @points[id].locks.swap_remove(worker)
 }
 
-pub fn Site.open_permit(edit self, worker: Worker, id: PermitId) {
+pub fn Site.open_permit(edit self, worker: Worker, id: PermitId) fails Refusal {
   spec before = (old self).permits[id]
   spec is_isolated = every point in before.covers { (old self).points[point].locks.size > 0 }
   claim succeeds == ((old @on_shift).has(worker) and not before.is_active and is_isolated)
@@ -119,7 +126,7 @@ pub fn Site.open_permit(edit self, worker: Worker, id: PermitId) {
   @permits[id].is_active = true
 }
 
-pub fn Site.close_permit(edit self, worker: Worker, id: PermitId) {
+pub fn Site.close_permit(edit self, worker: Worker, id: PermitId) fails Refusal {
   claim succeeds == ((old @on_shift).has(worker) and (old self).permits[id].is_active)
   claim if fails { identical(self, old self) } else { not @permits[id].is_active }
   claim identical(@points, old @points)
@@ -131,15 +138,16 @@ pub fn Site.close_permit(edit self, worker: Worker, id: PermitId) {
 
 // The first half of a handover. The replacement applies a lock beside each of the outgoing
 // worker's, except where they have one already. Returns the points that got a new lock.
-pub fn Site.begin_handover(edit self, outgoing: Worker, replacement: Worker) -> List<PointId> {
+pub fn Site.begin_handover(edit self, outgoing: Worker, replacement: Worker) -> List<PointId>
+    fails Refusal {
+  spec are_both_here = (old @on_shift).has(outgoing) and (old @on_shift).has(replacement)
   spec has_room = every point in old @points {
     if point.locks.has(outgoing) {
       point.locks.has(replacement) or point.locks.size < point.holes
     }
   }
 
-  claim succeeds
-    == ((old @on_shift).has(outgoing) and (old @on_shift).has(replacement) and has_room)
+  claim succeeds == (are_both_here and outgoing != replacement and has_room)
   claim if fails { identical(self, old self) }
   claim if succeeds {
     @points.size == (old @points).size
@@ -148,6 +156,7 @@ pub fn Site.begin_handover(edit self, outgoing: Worker, replacement: Worker) -> 
 
   @check_on_shift(outgoing)
   @check_on_shift(replacement)
+  if outgoing == replacement { fail Refusal.own_replacement }
   full = @points_where(point => point.awaits(replacement, outgoing) and point.is_full())
   if not full.is_empty() { fail Refusal.no_hole_for_replacement(full) }
 
@@ -228,8 +237,6 @@ pub fn handover_is_all_or_nothing(
   outgoing: Worker,
   replacement: Worker,
 ) -> ProofOnly<Bool> {
-  require outgoing != replacement
-
   claim result
 
   var site = copy before

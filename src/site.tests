@@ -92,3 +92,8 @@ test "one full hasp stops the whole handover" {
   expect site.begin_handover("di", "ann") fails :off_shift("di")
   expect site == before
 }
+
+test "a worker can't hand over to themselves" {
+  var (site, _) = site_with_breaker()
+  expect site.begin_handover("cy", "cy") fails :own_replacement
+}

@@ -1,0 +1,181 @@
+import concurrency_check { Timing }
+import cores
+
+// A world that's small enough for generated calls to meet each other often.
+type Name = ann | bo | cy
+
+table Spot | holes: site.Holes {
+  breaker  | 3
+  valve    | 2
+}
+
+table Job | covers: List<Spot> {
+  motor   | [:breaker]
+  pump    | [:breaker, :valve]
+}
+
+type Request =
+  | arrive(Name)
+  | leave(Name)
+  | lock(Name, Spot)
+  | unlock(Name, Spot)
+  | open(Name, Job)
+  | close(Name, Job)
+  | hand_over(Name, Name)
+
+// The spec, written without any of the site's code.
+data Model { locks: Set<(Name, Spot)> = Set(), active: Set<Job> = Set(), here: Set<Name> = Set() }
+
+fn Model.count(self, spot: Spot) -> Int { @locks.count(((_, at)) => at == spot) }
+
+fn Model.is_safe(self) -> Bool {
+  @active.all(job => job.covers.all(spot => @count(spot) > 0))
+    and Spot.all.all(spot => @count(spot) <= spot.holes)
+    and @locks.all(((name, _)) => @here.has(name))
+}
+
+// Makes the change without asking whether it's safe. Returns false if it can't even be tried.
+fn Model.force(edit self, request: Request) -> Bool {
+  match request {
+    :arrive(name) => {
+      @here.add(name)
+      true
+    }
+    :leave(name) => @here.swap_remove(name)
+    :lock(name, spot) => @locks.add((name, spot))
+    :unlock(name, spot) => @locks.swap_remove((name, spot))
+    :open(name, job) => @here.has(name) and @active.add(job)
+    :close(name, job) => @here.has(name) and @active.swap_remove(job)
+    :hand_over(from, to) => {
+      for spot in Spot.all {
+        if @locks.has((from, spot)) { @locks.add((to, spot)) }
+      }
+
+      if not (@is_safe() and @here.has(to) and from != to) { return false }
+      @locks.retain(((name, _)) => name != from)
+      @here.swap_remove(from)
+    }
+  }
+}
+
+fn Model.allows(edit self, request: Request) -> Bool {
+  var next = copy self
+  if not (next.force(request) and next.is_safe()) { return false }
+  self = next
+  true
+}
+
+fn empty_site() -> Site {
+  var start = Site.new()
+  points = Spot.all.map(spot => start.add_point(spot.name, spot.holes))
+  for job in Job.all {
+    _ = start.add_permit(job.name, job.covers.map(spot => points[Int(spot)]))
+  }
+
+  start
+}
+
+const layout = empty_site()
+
+fn point_id(spot: Spot) -> PointId { PointId.at(layout.points, Int(spot)) }
+
+fn permit_id(job: Job) -> PermitId { PermitId.at(layout.permits, Int(job)) }
+
+// Returns whether the desk carried out the request.
+fn is_accepted(request: Request) -> Bool {
+  action: Action = match request {
+    :arrive(name) => :arrive(name.name)
+    :leave(name) => :leave(name.name)
+    :lock(name, spot) => :lock(name.name, point_id(spot))
+    :unlock(name, spot) => :unlock(name.name, point_id(spot))
+    :open(name, job) => :open(name.name, permit_id(job))
+    :close(name, job) => :close(name.name, permit_id(job))
+    :hand_over(from, to) => :hand_over(from.name, to.name)
+  }
+
+  _ = perform(action) catch _ { return false }
+  true
+}
+
+// Reads the shared site as a Model.
+fn observed() -> Model {
+  now = Plant.snapshot()
+  var model = Model {}
+  for name in Name.all {
+    if now.on_shift.has(name.name) { model.here.add(name) }
+    for spot in Spot.all {
+      if now.points[point_id(spot)].locks.has(name.name) { model.locks.add((name, spot)) }
+    }
+  }
+
+  for job in Job.all {
+    if now.permits[permit_id(job)].is_active { model.active.add(job) }
+  }
+
+  model
+}
+
+// Everyone is on shift, and only ann's locks protect the work on the pump.
+fn begin_work() -> Model {
+  for name in Name.all { expect is_accepted(:arrive(name)) }
+  for spot in Spot.all { expect is_accepted(:lock(:ann, spot)) }
+  expect is_accepted(:open(:ann, :pump))
+  observed()
+}
+
+with Plant = empty_site()
+
+test "the desk accepts just what the model does" (requests: List<Request>) {
+  var model = begin_work()
+  for request in requests {
+    expect is_accepted(request) == model.allows(request)
+    expect observed() == model
+  }
+}
+
+test "a handover reports the replacement's locks first, with the count after each half" {
+  _ = begin_work()
+  (breaker, valve) = (point_id(:breaker), point_id(:valve))
+  expect perform(:hand_over("ann", "cy")) == [
+    Change { point: breaker, event: :lock_on("cy"), lock_count: 2 },
+    Change { point: valve, event: :lock_on("cy"), lock_count: 2 },
+    Change { point: breaker, event: :lock_off("ann"), lock_count: 1 },
+    Change { point: valve, event: :lock_off("ann"), lock_count: 1 },
+  ]
+}
+
+type Requests = List<Request> where it.size <= 6
+
+// Each crew has a core of its own, so that another can run between any two calls of Plant.
+test "crews that act at once get the answers of some sequential order" (crews: [Requests; 3]) {
+  start = begin_work()
+  calls = always(
+    () => observed().is_safe(),
+    () => concurrency_check.merge(
+      cores.map(
+        crews,
+        requests => requests.map(
+          request => concurrency_check.call(request, Timing {}, is_accepted)
+        ),
+      )
+    ),
+  )
+
+  expect calls.all(call => call.result is not none)
+  expect concurrency_check.find_violation(
+    start,
+    calls,
+    (model, call) => call.result == model.allows(call.request),
+  ) is none
+}
+
+test "nobody sees a handover half done, or gets between its halves" {
+  _ = begin_work()
+  races: List<Request> = [:hand_over(:ann, :cy), :unlock(:cy, :valve), :hand_over(:ann, :bo)]
+  accepted = always(
+    () => observed().is_safe() and Spot.all.all(spot => observed().count(spot) == 1),
+    () => simulate(only: [], () => cores.map(races, is_accepted)),
+  )
+
+  expect accepted[0] != accepted[2] and not accepted[1]
+}
