@@ -1,0 +1,191 @@
+// Reads a script of points, permits and crews. README.md describes the format.
+import ./clock { Day, Time }
+import ./desk { Action }
+import ./site { Holes, PermitId, PointId, Site, Worker }
+
+// `site` is how things stand at the start, with no locks on and nobody on shift.
+pub data Script { site: Site, crews: List<Crew> }
+
+// A crew's steps are in order of time. One line of the script may give several of them.
+pub data Crew { name: Text, steps: List<Step> = [] }
+pub data Step { time: Time, line_number: Int, action: Action }
+
+pub data InvalidScript { line_number: Int, message: Text }
+
+const byte_order_mark = "\u{feff}"
+const keywords: List<Text> = ["shift", "for", "ends"]
+
+type Parser {
+  site: Site = Site.new(),
+  crews: List<Crew> = [],
+  points: Map<Text, PointId> = Map(),
+  permits: Map<Text, PermitId> = Map(),
+  crew_names: Set<Text> = Set(),
+  crew_of: Map<Worker, Text> = Map(),
+  line_number: Int = 0,
+  // The day that the latest crew has reached, and the workers on its latest shift line.
+  day: Day = 1,
+  roster: Set<Worker> = Set(),
+}
+
+pub fn parse(input: [u8]) -> Script {
+  var parser = Parser {}
+  for line in input.split('\n') {
+    parser.line_number += 1
+    text = line.utf8() else fail parser.problem("this line isn't UTF-8")
+    parser.read_line(words_of(text.trim_prefix(byte_order_mark)))
+  }
+
+  Script { site: parser.site, crews: parser.crews }
+}
+
+// A comment begins with a word that starts with #, so that a name such as pump#2 can have one.
+fn words_of(line: Str) -> List<Str> {
+  var words = line.words().list()
+  if words.find_where(word => word.starts_with("#")) is some(at) { words.truncate(at) }
+  words
+}
+
+fn Parser.problem(self, message: Str) -> InvalidScript {
+  InvalidScript { line_number: @line_number, message }
+}
+
+fn Parser.read_line(edit self, words: [Str]) {
+  match words {
+    [] => {}
+    ["point", name, "holes", holes] => @add_point(name, holes)
+    ["point", ..] => fail @problem("expected `point NAME holes NUMBER`")
+    ["permit", name, "covers", _, ..] => @add_permit(name, words[3..])
+    ["permit", ..] => fail @problem("expected `permit NAME covers POINT...`")
+    ["crew", name] => @add_crew(name)
+    ["crew", ..] => fail @problem("expected `crew NAME`")
+    ["day", number] => @set_day(number)
+    ["day", ..] => fail @problem("expected `day NUMBER`")
+    [time, ..] => @add_steps(time, words[1..])
+  }
+}
+
+fn Parser.check_name(self, name: Str) {
+  if name.has(',') or name.char_list().any(char => char.is_unsafe_to_print()) {
+    fail @problem("a name can't have a comma or a control character in it")
+  }
+}
+
+fn Parser.add_point(edit self, name: Str, number: Str) {
+  @check_name(name)
+  if @points.has(name) { fail @problem("there's already a point called {name}") }
+  holes = parse_holes(number) else fail @problem("expected 1 or more holes, and not {number}")
+  @points[name] = @site.add_point(name, holes)
+}
+
+fn parse_holes(text: Str) -> Holes? { Holes.of(try text.parse_digits(10)) }
+
+fn Parser.add_permit(edit self, name: Str, point_names: [Str]) {
+  @check_name(name)
+  if @permits.has(name) { fail @problem("there's already a permit called {name}") }
+  var covers = Set<PointId>()
+  for point in point_names {
+    if not covers.add(@point(point)) { fail @problem("the permit names {point} twice") }
+  }
+
+  @permits[name] = @site.add_permit(name, covers.into_list())
+}
+
+fn Parser.add_crew(edit self, name: Str) {
+  @check_name(name)
+  if not @crew_names.add(name) { fail @problem("there's already a crew called {name}") }
+  @crews.push(Crew { name })
+  @day = 1
+  @roster.clear()
+}
+
+fn Parser.set_day(edit self, number: Str) {
+  if @crews.is_empty() { fail @problem("a day has to come after a `crew` line") }
+  @day = parse_day(number) else fail @problem("expected a day from 1 up, and not {number}")
+}
+
+fn parse_day(text: Str) -> Day? { Day.of(try text.parse_digits(10)) }
+
+fn Parser.add_steps(edit self, time_text: Str, words: [Str]) {
+  time = Time.parse(@day, time_text) else fail @problem(
+    "expected point, permit, crew, day or a time like 06:30, and not {time_text}"
+  )
+  if @crews.is_empty() { fail @problem("a step has to come after a `crew` line") }
+  if @crew().steps.last() is some(last) and time < last.time {
+    fail @problem("{time} is before the crew's last step, at {last.time}. Is a `day` line missing?")
+  }
+
+  actions = match words {
+    ["shift", "ends"] => @change_shift([])
+    ["shift", ..] => @change_shift(words[1..].join(" ").split(',').list())
+    [name, "locks", _, ..] => words[2..].map(point => Action.lock(@member(name), @point(point)))
+    [name, "unlocks", _, ..] => words[2..].map(point => Action.unlock(@member(name), @point(point)))
+    [name, "opens", _, ..] => words[2..].map(permit => Action.open(@member(name), @permit(permit)))
+    [name, "closes", _, ..] =>
+      words[2..].map(permit => Action.close(@member(name), @permit(permit)))
+    else =>
+      fail @problem("expected a shift, or a worker who locks, unlocks, opens or closes something")
+  }
+
+  steps = actions.map(action => Step { time, line_number: @line_number, action })
+  @crew().steps.append(steps)
+}
+
+// Returns the actions that replace the crew's shift with a new one, in which each entry is a worker
+// or `WORKER for WORKER`. The newcomers arrive, then the handovers are made, and then anyone who is
+// neither kept on nor replaced leaves.
+fn Parser.change_shift(edit self, entries: [Str]) -> List<Action> {
+  var incoming = Set<Worker>(), replacements = Map<Worker, Worker>()
+  for entry in entries {
+    match entry.words().list() {
+      [name] => incoming.add(@enroll(name))
+      [name, "for", other] => {
+        outgoing = @member(other)
+        if replacements.has(outgoing) { fail @problem("{outgoing} is replaced twice") }
+        replacements[outgoing] = @enroll(name)
+        incoming.add(name)
+      }
+      else => fail @problem("expected `WORKER` or `WORKER for WORKER`, with commas between them")
+    }
+  }
+
+  var actions = incoming.difference(@roster).map(worker => Action.arrive(worker))
+  for outgoing, replacement in replacements {
+    if incoming.has(outgoing) {
+      fail @problem("{outgoing} is both replaced and on the new shift")
+    }
+
+    actions.push(:hand_over(outgoing, replacement))
+  }
+
+  for worker in @roster {
+    if not incoming.has(worker) and not replacements.has(worker) { actions.push(:leave(worker)) }
+  }
+
+  @roster = incoming
+  actions
+}
+
+// Makes the worker a member of the latest crew, if they aren't yet.
+fn Parser.enroll(edit self, name: Str) -> Worker {
+  @check_name(name)
+  if keywords.has(name) { fail @problem("a worker can't be called `{name}`") }
+  if not @crew_of.has(name) { @crew_of[name] = @crew().name }
+  @member(name)
+}
+
+fn Parser.member(self, name: Str) -> Worker {
+  crew = @crew_of.get(name) else fail @problem("{name} isn't in an earlier `shift` line")
+  if crew != @crew().name { fail @problem("{name} belongs to the crew {crew}") }
+  name
+}
+
+fn Parser.crew(self) -> edit Crew { @crews[@crews.size - 1] }
+
+fn Parser.point(self, name: Str) -> PointId {
+  @points.get(name) else fail @problem("no point called {name} is declared above")
+}
+
+fn Parser.permit(self, name: Str) -> PermitId {
+  @permits.get(name) else fail @problem("no permit called {name} is declared above")
+}

@@ -1,0 +1,100 @@
+const layout = "point breaker holes 3\npoint valve#2 holes 2\npermit pump covers breaker valve#2\n"
+
+// Returns the actions of a crew that has these lines.
+fn actions_of(lines: Str) -> List<Action> {
+  parse("{layout}crew fitters\n{lines}").crews[0].steps.map(step => step.action)
+}
+
+test "reads points, permits and each crew's steps" {
+  script = parse("""
+    {layout}
+    crew fitters  # They start first.
+      22:00 shift ann
+      day 2
+      6:05 ann locks breaker valve#2
+    crew riggers
+      07:00 shift bo
+      07:00 bo opens pump
+    """)
+  expect script.site.points.map(point => (point.name, Int(point.holes)))
+    == [("breaker", 3), ("valve#2", 2)]
+  [breaker, valve] = script.site.permits[0].covers else panic("the permit covers two points")
+  expect script.crews[0].steps[1..].map(step => step.action)
+    == [:lock("ann", breaker), :lock("ann", valve)]
+  expect script.crews.map(crew => crew.steps.map(step => "{step.line_number} {step.time}"))
+    == [["6 day 1 22:00", "8 day 2 06:05", "8 day 2 06:05"], ["10 day 1 07:00", "11 day 1 07:00"]]
+}
+
+test "a change of shift is arrivals, then handovers, then departures" {
+  expect actions_of("06:00 shift ann, bo,cy\n18:00 shift di for ann, bo, ed\n23:00 shift ends") == [
+    :arrive("ann"),
+    :arrive("bo"),
+    :arrive("cy"),
+    :arrive("di"),
+    :arrive("ed"),
+    :hand_over("ann", "di"),
+    :leave("cy"),
+    :leave("di"),
+    :leave("bo"),
+    :leave("ed"),
+  ]
+}
+
+test "a replacement may be on shift already, and may replace several workers" {
+  expect actions_of("06:00 shift ann, bo, cy\n18:00 shift cy for ann, cy for bo")[3..]
+    == [:hand_over("ann", "cy"), :hand_over("bo", "cy")]
+}
+
+test "reads a file that was saved on Windows" {
+  expect parse("\u{feff}point breaker holes 3\r\n\r\ncrew fitters\r\n").crews[0].name == "fitters"
+}
+
+const mistakes: List<(Text, Text)> = [
+  ("point fan", "expected `point NAME holes NUMBER`"),
+  ("point fan holes 0", "expected 1 or more holes, and not 0"),
+  ("point breaker holes 1", "there's already a point called breaker"),
+  ("point a,b holes 1", "a name can't have a comma or a control character in it"),
+  ("crew a\u{1b}b", "a name can't have a comma or a control character in it"),
+  ("permit fan covers", "expected `permit NAME covers POINT...`"),
+  ("permit fan covers fuse", "no point called fuse is declared above"),
+  ("permit fan covers breaker breaker", "the permit names breaker twice"),
+  ("permit pump covers breaker", "there's already a permit called pump"),
+  ("crew riggers", "there's already a crew called riggers"),
+  ("day 0", "expected a day from 1 up, and not 0"),
+  ("24:00 shift ends", "expected point, permit, crew, day or a time like 06:30, and not 24:00"),
+  ("7:5 shift ends", "expected point, permit, crew, day or a time like 06:30, and not 7:5"),
+  (
+    "05:59 shift ends",
+    "day 1 05:59 is before the crew's last step, at day 1 06:00. Is a `day` line missing?",
+  ),
+  (
+    "07:00 ann locks",
+    "expected a shift, or a worker who locks, unlocks, opens or closes something",
+  ),
+  ("07:00 ann opens fan", "no permit called fan is declared above"),
+  ("07:00 cy locks breaker", "cy isn't in an earlier `shift` line"),
+  ("07:00 bo locks breaker", "bo belongs to the crew riggers"),
+  ("07:00 shift bo for ann", "bo belongs to the crew riggers"),
+  ("07:00 shift", "expected `WORKER` or `WORKER for WORKER`, with commas between them"),
+  ("07:00 shift cy di", "expected `WORKER` or `WORKER for WORKER`, with commas between them"),
+  ("07:00 shift cy for ann, di for ann", "ann is replaced twice"),
+  ("07:00 shift cy for ann, ann", "ann is both replaced and on the new shift"),
+  ("07:00 shift ann, ends", "a worker can't be called `ends`"),
+]
+
+test "a mistake is reported with its line" {
+  (line, message) = each(mistakes)
+  text = "{layout}crew riggers\n06:00 shift bo\ncrew fitters\n06:00 shift ann\n{line}"
+  expect problem_in(text) == InvalidScript { line_number: 8, message }
+}
+
+fn problem_in(input: [u8]) -> InvalidScript? {
+  _ = parse(input) catch problem { return problem }
+  none
+}
+
+expect problem_in("06:00 shift ann")?.message == "a step has to come after a `crew` line"
+expect problem_in("day 2")?.message == "a day has to come after a `crew` line"
+
+expect problem_in(['\n', 0xff])
+  == InvalidScript { line_number: 2, message: "this line isn't UTF-8" }
