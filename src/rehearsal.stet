@@ -1,0 +1,42 @@
+// Runs a script, with a task for each crew.
+import tasks
+import ./desk { Change, Plant }
+import ./script { Script, Step }
+import ./site { Refusal, Site }
+import ./turns { Line, Ticket, Turns }
+
+pub type Outcome = done(List<Change>) | refused(Refusal)
+
+// `step` is a position in the steps of the crew at position `crew`.
+pub data StepId { crew: Size, step: Size }
+pub data Entry { id: StepId, outcome: Outcome }
+
+// `log` has an entry for every step, in the order they were taken. `site` is how things ended.
+pub data Rehearsal { log: List<Entry>, site: Site }
+
+pub fn rehearse(plan: Script) -> Rehearsal {
+  with Plant = copy plan.site { Rehearsal { log: run_crews(plan), site: Plant.snapshot() } }
+}
+
+fn run_crews(plan: Script) -> List<Entry> {
+  with Turns = Line.new(plan.crews.size) {
+    logs = tasks.map_index(plan.crews.size, crew => run_crew(crew, plan.crews[crew].steps))
+    var numbered = logs.flat_map(log => log)
+    numbered.sort_by_int(((turn, _)) => turn)
+    numbered.map(((_, entry)) => entry)
+  }
+}
+
+// A step that's refused changes nothing, and the crew goes on, so that one rehearsal can find
+// several faults. Each entry comes with the number of its turn.
+fn run_crew(crew: Size, steps: [Step]) -> List<(Int, Entry)> {
+  var log = List<(Int, Entry)>()
+  for at, step in steps {
+    turn = turns.wait_for_turn(Ticket { time: step.time, rank: crew, crew })
+    outcome = Outcome.done(desk.perform(step.action)) catch refusal { :refused(refusal) }
+    log.push((turn, Entry { id: StepId { crew, step: at }, outcome }))
+  }
+
+  turns.finish()
+  log
+}
