@@ -14,6 +14,16 @@ pub data Entry { id: StepId, outcome: Outcome }
 // `log` has an entry for every step, in the order they were taken. `site` is how things ended.
 pub data Rehearsal { log: List<Entry>, site: Site }
 
+// Returns the steps that were refused, in order.
+pub fn Rehearsal.failures(self) -> Map<StepId, Refusal> {
+  var failures = Map<StepId, Refusal>()
+  for entry in @log {
+    if entry.outcome is :refused(refusal) { failures[entry.id] = refusal }
+  }
+
+  failures
+}
+
 pub fn rehearse(plan: Script) -> Rehearsal {
   with Plant = copy plan.site { Rehearsal { log: run_crews(plan), site: Plant.snapshot() } }
 }

@@ -1,0 +1,120 @@
+// Puts a rehearsal into words.
+import unicode
+import ./desk { Action, Change }
+import ./rehearsal { Rehearsal, StepId }
+import ./script { Script, Step }
+import ./site { Point, PointId, Refusal, Site }
+
+// Returns each point's history, and then what was left open and what failed.
+pub fn describe(plan: Script, run: Rehearsal) -> Text {
+  var sections = List<Text>()
+  for at, rows in history_rows(plan, run) { sections.push(history(run.site.points[at], rows)) }
+
+  still_open = run.site.permits.filter(permit => permit.is_active).map(permit => permit.name)
+  if not still_open.is_empty() {
+    sections.push("Permits still open: {still_open.join(", ")}\n")
+  }
+
+  sections.push(verdict(plan, run))
+  sections.join("\n")
+}
+
+type Row = List<Text>
+
+fn history_rows(plan: Script, run: Rehearsal) -> List<List<Row>> {
+  var rows = List.filled(plan.site.points.size, List<Row>())
+  for entry in run.log {
+    step = step_at(plan, entry.id)
+    match entry.outcome {
+      :done(changes) => for change in changes {
+        what = change_text(plan.site, step.action, change)
+        rows[Int(change.point)].push(["  {step.time}", change.lock_count.with_noun("lock"), what])
+      }
+      :refused(refusal) => for point in points_at_fault(step.action, refusal) {
+        what = "{attempt_text(plan.site, step.action)} (line {step.line_number})"
+        rows[Int(point)].push(["  {step.time}", "FAILED", what])
+      }
+    }
+  }
+
+  rows
+}
+
+fn history(point: Point, rows: [Row]) -> Text {
+  var text = "{point.name} ({point.holes.with_noun("hole")})\n"
+  text.add(if rows.is_empty() { "  Never locked.\n" } else { unicode.format_table(rows, []) })
+  if not point.locks.is_empty() {
+    text.add("  Still locked by {point.locks.keys().sorted().join(", ")}.\n")
+  }
+
+  text
+}
+
+fn verdict(plan: Script, run: Rehearsal) -> Text {
+  failures = run.failures()
+  if failures.is_empty() { return "No step failed, out of {run.log.size}.\n" }
+
+  var text = "{failures.size} of {run.log.size.with_noun("step")} would have failed:\n"
+  for id, refusal in failures { text.add("  {failure_text(plan, id, refusal)}\n") }
+  text
+}
+
+fn step_at(plan: Script, id: StepId) -> read Step { plan.crews[id.crew].steps[id.step] }
+
+// Returns the points whose histories should show this failure.
+fn points_at_fault(action: Action, refusal: Refusal) -> List<PointId> {
+  if action is :lock(_, point) | :unlock(_, point) { return [point] }
+  match refusal {
+    :no_hole_for_replacement(points) | :locks_left(points) | :not_locked(points) => points
+    else => []
+  }
+}
+
+fn change_text(layout: Site, action: Action, change: Change) -> Text {
+  match (change.event, action) {
+    (:lock_on(worker), :hand_over(outgoing, _)) => "{worker} locks, taking over from {outgoing}"
+    (:lock_off(worker), :hand_over(_, next)) => "{worker} unlocks, handing over to {next}"
+    (:lock_on(worker), _) => "{worker} locks"
+    (:lock_off(worker), _) => "{worker} unlocks"
+    (:opened(permit), _) => "permit {layout.permits[permit].name} opens"
+    (:closed(permit), _) => "permit {layout.permits[permit].name} closes"
+  }
+}
+
+fn failure_text(plan: Script, id: StepId, refusal: Refusal) -> Text {
+  step = step_at(plan, id)
+  place = "line {step.line_number}, {step.time}, crew {plan.crews[id.crew].name}"
+  "{place}: {attempt_text(plan.site, step.action)}: {reason_text(plan.site, refusal)}"
+}
+
+fn attempt_text(layout: Site, action: Action) -> Text {
+  match action {
+    :arrive(worker) => "{worker} can't come on shift"
+    :leave(worker) => "{worker} can't go off shift"
+    :lock(worker, point) => "{worker} can't lock {layout.points[point].name}"
+    :unlock(worker, point) => "{worker} can't unlock {layout.points[point].name}"
+    :open(worker, permit) => "{worker} can't open {layout.permits[permit].name}"
+    :close(worker, permit) => "{worker} can't close {layout.permits[permit].name}"
+    :hand_over(outgoing, replacement) => "{outgoing} can't hand over to {replacement}"
+  }
+}
+
+fn reason_text(layout: Site, refusal: Refusal) -> Text {
+  match refusal {
+    :off_shift(worker) => "{worker} isn't on shift"
+    :already_locked(_) => "they already have a lock on it"
+    :hasp_full(_) => "its hasp is full"
+    :no_hole_for_replacement(points) => "there's no free hole on {names_of(layout, points)}"
+    :own_replacement => "nobody can replace themselves"
+    :no_own_lock(_) => "no lock on it carries their tag"
+    :last_lock(_, permit) => "it's the last lock, and permit {layout.permits[permit].name} is open"
+    :locks_left(points) => "they still have a lock on {names_of(layout, points)}"
+    :not_locked(points) => "there's no lock on {names_of(layout, points)}"
+    :already_active => "it's already open"
+    :not_active => "it isn't open"
+  }
+}
+
+fn names_of(layout: Site, points: [PointId]) -> Text {
+  points.map(point => layout.points[point].name).join(", ")
+}
