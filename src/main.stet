@@ -1,17 +1,22 @@
-// lockout [SCRIPT]
+// lockout [--order N] [--tries N] [SCRIPT]
 //
 // Rehearses a script, and prints each point's lock history and the steps that would have failed.
 import cli
 import io
 import system
-import ./rehearsal
+import ./races
+import ./rehearsal { Order }
 import ./report
 import ./script
 
 // Rehearses a lockout procedure. With no SCRIPT, it reads one from standard input.
-data Options { file: cli.File? }
+data Options {
+  file: cli.File?,
+  order: Order = 1,   // print the history for this order of the steps that share a minute
+  tries: Order = 20,  // also look for failures in orders 1 to N
+}
 
-Options is cli.Cli { file as "SCRIPT" }
+Options is cli.Cli { file as "SCRIPT", order as "--order N", tries as "--tries N" }
 
 const exit_passed: u8 = 0
 const exit_step_failed: u8 = 1
@@ -28,12 +33,14 @@ fn main() -> u8 {
     return report_error(exit_bad_script, "line {e.line_number}: {e.message}")
   }
 
-  run = rehearsal.rehearse(plan)
-  io.write_stdout(report.describe(plan, run)) catch e {
+  run = rehearsal.rehearse(plan, options.order)
+  search = races.search(plan, run, options.tries)
+  io.write_stdout(report.describe(plan, run, search)) catch e {
     return report_error(exit_output_lost, "the report is incomplete: {e}")
   }
 
-  if run.failures().is_empty() { exit_passed } else { exit_step_failed }
+  has_races = search is some(tried) and not tried.races.is_empty()
+  if has_races or not run.failures().is_empty() { exit_step_failed } else { exit_passed }
 }
 
 // Prints the message on standard error, with any control characters escaped, and returns the code.

@@ -35,11 +35,23 @@ const mistakes = """
     23:00 shift ends
   """
 
+// This only works if the fitters get there first.
+const race = """
+  point breaker holes 2
+  permit pump covers breaker
+  crew fitters
+    06:00 shift ann
+    06:10 ann locks breaker
+  crew riggers
+    06:00 shift ed
+    06:10 ed opens pump
+  """
+
 fn with_tool(scene: fn()) {
   scenarios.run(
     main,
     autostart: false,
-    files: [("handover", handover), ("mistakes", mistakes)],
+    files: [("handover", handover), ("mistakes", mistakes), ("race", race)],
     scene,
   )
 }
@@ -108,6 +120,34 @@ test "each step that would have failed is flagged, with exit code 1" with scenar
   })
 }
 
+test "a step that fails only in another order is flagged, and that order can be shown"
+    with scenarios {
+  history = """
+    breaker (2 holes)
+      day 1 06:10  1 lock  ann locks
+      day 1 06:10  1 lock  permit pump opens
+      Still locked by ann.
+
+    Permits still open: pump
+
+    No step failed, out of 4.
+
+    Some crews act in the same minute.
+    """
+  failure = "line 8, day 1 06:10, crew riggers: ed can't open pump: there's no lock on breaker"
+  with_tool(() => {
+    expect run_command("race") == CommandResult {
+      exit_code: 1,
+      stdout: "{history} In 20 orders tried, 1 other step failed:\n  {failure} (see --order 2)\n",
+    }
+
+    expect run_command("race --tries 1")
+      == CommandResult { stdout: "{history} In 1 order tried, no other step failed.\n" }
+    expect run_command("race --order 2").stdout.contains("would have failed:\n  {failure}\n")
+    expect run_command("race --tries 0").exit_code == 2
+  })
+}
+
 test "a script that can't be read exits with 2, and isn't rehearsed" with scenarios {
   with_tool(() => {
     expect run_command("x")
@@ -129,9 +169,10 @@ test "a report that can't be written exits with 3" with scenarios {
 
 // Changes one byte of a valid script, or cuts the script off there.
 test "a damaged script is refused or rehearsed, and never panics" (position: u16, new_byte: u8?) {
-  var input = copy each(handover, mistakes).bytes
+  var input = copy each(handover, mistakes, race).bytes
   index = Int(position) % input.size
   if new_byte is some(byte) { input[index] = byte } else { input.truncate(index) }
   plan = script.parse(input) catch _ { return }
-  expect report.describe(plan, rehearsal.rehearse(plan)).ends_with("\n")
+  run = rehearsal.rehearse(plan)
+  expect report.describe(plan, run, races.search(plan, run, 3)).ends_with("\n")
 }

@@ -1,9 +1,14 @@
 // Runs a script, with a task for each crew.
+import random
 import tasks
 import ./desk { Change, Plant }
 import ./script { Script, Step }
 import ./site { Refusal, Site }
 import ./turns { Line, Ticket, Turns }
+
+// Numbers the ways to interleave the steps that different crews take in the same minute. In order 1
+// the crews go as the script lists them, in order 2 they go in reverse, and the rest are shuffles.
+pub type Order = Int where it >= 1
 
 pub type Outcome = done(List<Change>) | refused(Refusal)
 
@@ -24,13 +29,15 @@ pub fn Rehearsal.failures(self) -> Map<StepId, Refusal> {
   failures
 }
 
-pub fn rehearse(plan: Script) -> Rehearsal {
-  with Plant = copy plan.site { Rehearsal { log: run_crews(plan), site: Plant.snapshot() } }
+pub fn rehearse(plan: Script, order: Order = 1) -> Rehearsal {
+  with Plant = copy plan.site {
+    Rehearsal { log: run_crews(plan, order), site: Plant.snapshot() }
+  }
 }
 
-fn run_crews(plan: Script) -> List<Entry> {
+fn run_crews(plan: Script, order: Order) -> List<Entry> {
   with Turns = Line.new(plan.crews.size) {
-    logs = tasks.map_index(plan.crews.size, crew => run_crew(crew, plan.crews[crew].steps))
+    logs = tasks.map_index(plan.crews.size, crew => run_crew(crew, plan.crews[crew].steps, order))
     var numbered = logs.flat_map(log => log)
     numbered.sort_by_int(((turn, _)) => turn)
     numbered.map(((_, entry)) => entry)
@@ -39,10 +46,16 @@ fn run_crews(plan: Script) -> List<Entry> {
 
 // A step that's refused changes nothing, and the crew goes on, so that one rehearsal can find
 // several faults. Each entry comes with the number of its turn.
-fn run_crew(crew: Size, steps: [Step]) -> List<(Int, Entry)> {
-  var log = List<(Int, Entry)>()
+fn run_crew(crew: Size, steps: [Step], order: Order) -> List<(Int, Entry)> {
+  var log = List<(Int, Entry)>(), rng = random.stream(order, crew)
   for at, step in steps {
-    turn = turns.wait_for_turn(Ticket { time: step.time, rank: crew, crew })
+    rank = match order {
+      1 => crew
+      2 => -crew
+      else => rng.below(Int.max_value())
+    }
+
+    turn = turns.wait_for_turn(Ticket { time: step.time, rank, crew })
     outcome = Outcome.done(desk.perform(step.action)) catch refusal { :refused(refusal) }
     log.push((turn, Entry { id: StepId { crew, step: at }, outcome }))
   }

@@ -42,11 +42,24 @@ test "steps are taken in order of time, and a refused one doesn't stop its crew"
 
 test "however the tasks are scheduled, permitted points stay locked and the log is the same" {
   plan = script.parse(overhaul)
-  expected = rehearse(plan).log
+  order: Order = each(1, 2, 3)
+  expected = rehearse(plan, order).log
   with Plant = copy plan.site {
-    log = always(are_permitted_points_locked, () => simulate(() => run_crews(plan)))
+    log = always(are_permitted_points_locked, () => simulate(() => run_crews(plan, order)))
     expect log == expected
   }
 }
 
 test "a script with no crews has an empty log" { expect rehearse(script.parse("")).log.is_empty() }
+
+test "every order takes each step once, keeping to the clock and to each crew's own sequence" (
+  order: Order,
+) {
+  plan = script.parse(overhaul)
+  ids = rehearse(plan, order).log.map(entry => entry.id)
+  expect ids.map(id => plan.crews[id.crew].steps[id.step].time).is_sorted()
+  for at, crew in plan.crews {
+    expect ids.filter(id => id.crew == at).map(id => Int(id.step))
+      == List.filled_by(crew.steps.size, step => step)
+  }
+}

@@ -1,12 +1,13 @@
 // Puts a rehearsal into words.
 import unicode
 import ./desk { Action, Change }
+import ./races { Search }
 import ./rehearsal { Rehearsal, StepId }
 import ./script { Script, Step }
 import ./site { Point, PointId, Refusal, Site }
 
 // Returns each point's history, and then what was left open and what failed.
-pub fn describe(plan: Script, run: Rehearsal) -> Text {
+pub fn describe(plan: Script, run: Rehearsal, search: Search?) -> Text {
   var sections = List<Text>()
   for at, rows in history_rows(plan, run) { sections.push(history(run.site.points[at], rows)) }
 
@@ -16,6 +17,7 @@ pub fn describe(plan: Script, run: Rehearsal) -> Text {
   }
 
   sections.push(verdict(plan, run))
+  if search is some(tried) { sections.push(race_verdict(plan, tried)) }
   sections.join("\n")
 }
 
@@ -56,6 +58,18 @@ fn verdict(plan: Script, run: Rehearsal) -> Text {
 
   var text = "{failures.size} of {run.log.size.with_noun("step")} would have failed:\n"
   for id, refusal in failures { text.add("  {failure_text(plan, id, refusal)}\n") }
+  text
+}
+
+fn race_verdict(plan: Script, search: Search) -> Text {
+  var text = "Some crews act in the same minute. In {search.order_count.with_noun("order")} tried, "
+  if search.races.is_empty() { return text + "no other step failed.\n" }
+
+  text.add("{search.races.size.with_noun("other step")} failed:\n")
+  for id, race in search.races {
+    text.add("  {failure_text(plan, id, race.refusal)} (see --order {race.order})\n")
+  }
+
   text
 }
 

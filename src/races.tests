@@ -1,0 +1,34 @@
+// Returns the line and the first failing order of each race, or none if there was no search.
+fn races_in(text: Str, order_count: Order) -> List<(Int, Int)>? {
+  plan = script.parse(text) catch problem { panic("{problem.message}") }
+  found = try search(plan, rehearsal.rehearse(plan), order_count)
+  found.races.map((id, race) => (plan.crews[id.crew].steps[id.step].line_number, Int(race.order)))
+}
+
+// The fitters' handover needs the one free hole, which the riggers borrow for a moment.
+fn borrowed_hole(time: Str) -> Text {
+  """
+    point breaker holes 2
+    crew fitters
+      06:00 shift ann, cy
+      06:10 ann locks breaker
+      18:00 shift cy for ann
+    crew riggers
+      07:00 shift ed
+      {time} ed locks breaker
+      {time} ed unlocks breaker
+    """
+}
+
+test "a shuffle finds a step that only fails between two of another crew's" {
+  expect races_in(borrowed_hole("18:00"), 2) == []
+  expect races_in(borrowed_hole("18:00"), 20) is some([(5, order)]) and order > 2
+}
+
+test "crews that never share a minute need no search" {
+  expect races_in(borrowed_hole("17:59"), 20) is none
+}
+
+test "a step that has already failed isn't reported again" {
+  expect races_in("{borrowed_hole("18:00")}\n19:00 ed unlocks breaker", 2) == []
+}
