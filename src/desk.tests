@@ -77,7 +77,7 @@ fn empty_site() -> Site {
 
 const layout = empty_site()
 
-fn point_id(spot: Spot) -> PointId { PointId.at(layout.points, Int(spot)) }
+fn point_id(spot: Spot) -> PointId { Int(spot) }
 
 fn permit_id(job: Job) -> PermitId { PermitId.at(layout.permits, Int(job)) }
 

@@ -30,11 +30,11 @@ fn history_rows(plan: Script, run: Rehearsal) -> List<List<Row>> {
     match entry.outcome {
       :done(changes) => for change in changes {
         what = change_text(plan.site, step.action, change)
-        rows[Int(change.point)].push(["  {step.time}", change.lock_count.with_noun("lock"), what])
+        rows[change.point].push(["  {step.time}", change.lock_count.with_noun("lock"), what])
       }
       :refused(refusal) => for point in points_at_fault(step.action, refusal) {
         what = "{attempt_text(plan.site, step.action)} (line {step.line_number})"
-        rows[Int(point)].push(["  {step.time}", "FAILED", what])
+        rows[point].push(["  {step.time}", "FAILED", what])
       }
     }
   }

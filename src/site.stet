@@ -4,7 +4,7 @@
 // A worker's name, which is also the tag on each of their locks.
 pub type Worker = Text
 pub type Holes = Int where it >= 1
-pub type PointId = index of Site.points
+pub type PointId = Size  // a position in the site's points
 pub type PermitId = index of Site.permits
 
 // `locks` has the tag of each lock on the point's hasp.
@@ -28,12 +28,13 @@ pub type Refusal =
 pub type Site {
   pub readonly points: List<Point> = [],
   pub readonly permits: List<Permit> = [],
-  pub readonly on_shift: Set<Worker> = Set(),
+  // Each worker comes with the points that they've locked, so a handover needn't search the site.
+  pub readonly on_shift: Map<Worker, Set<PointId>> = Map(),
 }
   // A point that an active permit covers never has zero locks.
   claim every permit in @permits {
     if permit.is_active {
-      every id in permit.covers { 0 <= Int(id) < @points.size and @points[id].locks.size > 0 }
+      every id in permit.covers { id < @points.size and @points[id].locks.size > 0 }
     }
   }
   // No hasp holds more locks than it has holes.
@@ -42,12 +43,19 @@ pub type Site {
   claim every point in @points {
     every tag in point.locks { @on_shift.has(tag) }
   }
+  // Each worker's points agree with the tags on the hasps.
+  claim every at, point in @points {
+    every tag in point.locks { @on_shift[tag].has(at) }
+  }
+  claim every worker, held in @on_shift {
+    every id in held { id < @points.size and @points[id].locks.has(worker) }
+  }
 
 pub fn Site.new() -> Site { Site {} }
 
 pub fn Site.add_point(edit self, name: Str, holes: Holes) -> PointId {
   @points.push(Point { name, holes })
-  PointId.at(@points, @points.size - 1)
+  @points.size - 1
 }
 
 pub fn Site.add_permit(edit self, name: Str, take covers: List<PointId>) -> PermitId {
@@ -61,7 +69,9 @@ pub fn Site.covered_by(self, id: PermitId) -> List<PointId> { @permits[id].cover
 
 pub fn Site.snapshot(self) -> Site { self }
 
-pub fn Site.arrive(edit self, worker: Worker) { @on_shift.add(worker) }
+pub fn Site.arrive(edit self, worker: Worker) {
+  if not @on_shift.has(worker) { @on_shift[worker] = Set() }
+}
 
 pub fn Site.leave(edit self, worker: Worker) fails Refusal {
   claim succeeds
@@ -70,8 +80,8 @@ pub fn Site.leave(edit self, worker: Worker) fails Refusal {
   claim identical(@points, old @points)
 
   @check_on_shift(worker)
-  held = @points_where(point => point.locks.has(worker))
-  if not held.is_empty() { fail Refusal.locks_left(held) }
+  held = @on_shift[worker]
+  if not held.is_empty() { fail Refusal.locks_left(in_order(held)) }
   @on_shift.swap_remove(worker)
 }
 
@@ -89,6 +99,7 @@ pub fn Site.lock(edit self, worker: Worker, id: PointId) fails Refusal {
   if point.locks.has(worker) { fail Refusal.already_locked(id) }
   if point.is_full() { fail Refusal.hasp_full(id) }
   @points[id].locks.add(worker)
+  @on_shift[worker].add(id)
 }
 
 pub fn Site.unlock(edit self, worker: Worker, id: PointId) fails Refusal {
@@ -109,6 +120,7 @@ pub fn Site.unlock(edit self, worker: Worker, id: PointId) fails Refusal {
   }
 
   @points[id].locks.swap_remove(worker)
+  @on_shift[worker].swap_remove(id)
 }
 
 pub fn Site.open_permit(edit self, worker: Worker, id: PermitId) fails Refusal {
@@ -157,40 +169,60 @@ pub fn Site.begin_handover(edit self, outgoing: Worker, replacement: Worker) -> 
   @check_on_shift(outgoing)
   @check_on_shift(replacement)
   if outgoing == replacement { fail Refusal.own_replacement }
-  full = @points_where(point => point.awaits(replacement, outgoing) and point.is_full())
-  if not full.is_empty() { fail Refusal.no_hole_for_replacement(full) }
+  joined = @on_shift[outgoing].difference(@on_shift[replacement])
+  full = joined.filter(id => @points[id].is_full())
+  if not full.is_empty() { fail Refusal.no_hole_for_replacement(in_order(full)) }
 
-  joined = @points_where(point => point.awaits(replacement, outgoing))
-  for edit point in @points {
-    if point.locks.has(outgoing) { point.locks.add(replacement) }
+  for id in joined {
+    invariant @points.size == (old @points).size
+    invariant every at, before in old @points {
+      if joined.has(at) and not _rest.has(at) {
+        has_joined(before, @points[at], outgoing, replacement)
+          and @points[at].locks.size == before.locks.size + 1
+          and @points[at].holes == before.holes
+      } else {
+        identical(@points[at], before)
+      }
+    }
+
+    @points[id].locks.add(replacement)
   }
 
-  joined
+  @on_shift[replacement].add_all(joined)
+  in_order(joined)
 }
 
 // The second half of a handover, which can't be refused. The outgoing worker removes all of their
 // locks and goes off shift. Returns the points that lost a lock.
 pub fn Site.finish_handover(edit self, outgoing: Worker, replacement: Worker) -> List<PointId> {
   require outgoing != replacement
-  require @points.all(point => point.locks.has(replacement) or not point.locks.has(outgoing))
+  require @on_shift.has(outgoing) and @on_shift.has(replacement)
+  require @on_shift[replacement].has_all(@on_shift[outgoing])
 
   claim @points.size == (old @points).size
     and every at, before in old @points { has_left(before, @points[at], outgoing) }
 
-  held = @points_where(point => point.locks.has(outgoing))
-  for edit point in @points { point.locks.swap_remove(outgoing) }
-  @on_shift.swap_remove(outgoing)
-  held
-}
+  held = copy @on_shift[outgoing]
+  for id in held {
+    invariant @points.size == (old @points).size
+    invariant every at, before in old @points {
+      if held.has(at) and not _rest.has(at) {
+        has_left(before, @points[at], outgoing)
+          and @points[at].locks.size == before.locks.size - 1
+          and @points[at].holes == before.holes
+      } else {
+        identical(@points[at], before)
+      }
+    }
 
-fn Site.points_where(self, is_wanted: fn(Point) -> Bool) -> List<PointId> {
-  var found = List<PointId>()
-  for id: PointId, point in @points {
-    if is_wanted(point) { found.push(id) }
+    @points[id].locks.swap_remove(outgoing)
   }
 
-  found
+  @on_shift.swap_remove(outgoing)
+  in_order(held)
 }
+
+fn in_order(ids: Set<PointId>) -> List<PointId> { ids.keys().sorted() }
 
 fn Site.active_permit_on(self, point: PointId) -> PermitId? {
   at = try @permits.find_where(permit => permit.is_active and permit.covers.has(point))
@@ -203,16 +235,11 @@ fn Site.check_on_shift(self, worker: Worker) {
 
 fn Point.is_full(self) -> Bool { @locks.size >= @holes }
 
-// Returns true if the replacement has yet to apply a lock here, beside the outgoing worker's.
-fn Point.awaits(self, replacement: Worker, outgoing: Worker) -> Bool {
-  @locks.has(outgoing) and not @locks.has(replacement)
-}
-
 // Says that no lock has gone on or come off, except perhaps this worker's on this point.
 spec fn same_locks_but_one(before: [Point], after: [Point], worker: Worker, id: PointId) -> Bool {
   after.size == before.size and every at in 0..before.size {
     every tag: Worker {
-      (tag == worker and at == Int(id)) or after[at].locks.has(tag) == before[at].locks.has(tag)
+      (tag == worker and at == id) or after[at].locks.has(tag) == before[at].locks.has(tag)
     }
   }
 }
