@@ -43,6 +43,15 @@ pub type Site {
   claim every point in @points {
     every tag in point.locks { @on_shift.has(tag) }
   }
+  // No step gets around those rules by adding holes, or by changing what a permit covers.
+  claim every method {
+    @points.size >= (old @points).size
+      and every at, before in old @points { @points[at].holes == before.holes }
+  }
+  claim every method {
+    @permits.size >= (old @permits).size
+      and every id: PermitId, before in (old self).permits { @permits[id].covers == before.covers }
+  }
   // Each worker's points agree with the tags on the hasps.
   claim every at, point in @points {
     every tag in point.locks { @on_shift[tag].has(at) }
@@ -70,14 +79,19 @@ pub fn Site.covered_by(self, id: PermitId) -> List<PointId> { @permits[id].cover
 pub fn Site.snapshot(self) -> Site { self }
 
 pub fn Site.arrive(edit self, worker: Worker) {
+  claim @on_shift.has(worker)
+  claim identical(@points, old @points)
+  claim identical(@permits, old @permits)
+
   if not @on_shift.has(worker) { @on_shift[worker] = Set() }
 }
 
 pub fn Site.leave(edit self, worker: Worker) fails Refusal {
   claim succeeds
     == ((old @on_shift).has(worker) and every point in old @points { not point.locks.has(worker) })
-  claim if fails { identical(self, old self) }
+  claim if fails { identical(self, old self) } else { not @on_shift.has(worker) }
   claim identical(@points, old @points)
+  claim identical(@permits, old @permits)
 
   @check_on_shift(worker)
   held = @on_shift[worker]
@@ -93,6 +107,7 @@ pub fn Site.lock(edit self, worker: Worker, id: PointId) fails Refusal {
       and before.locks.size < before.holes)
   claim if fails { identical(self, old self) } else { @points[id].locks.has(worker) }
   claim same_locks_but_one(old @points, @points, worker, id)
+  claim identical(@permits, old @permits)
 
   @check_on_shift(worker)
   point = @points[id]
@@ -111,6 +126,7 @@ pub fn Site.unlock(edit self, worker: Worker, id: PointId) fails Refusal {
 
   // Nobody else's lock comes off.
   claim same_locks_but_one(old @points, @points, worker, id)
+  claim identical(@permits, old @permits)
 
   @check_on_shift(worker)
   point = @points[id]
@@ -128,6 +144,10 @@ pub fn Site.open_permit(edit self, worker: Worker, id: PermitId) fails Refusal {
   spec is_isolated = every point in before.covers { (old self).points[point].locks.size > 0 }
   claim succeeds == ((old @on_shift).has(worker) and not before.is_active and is_isolated)
   claim if fails { identical(self, old self) } else { @permits[id].is_active }
+  claim every other: PermitId, permit in (old self).permits {
+    other == id or @permits[other] == permit
+  }
+
   claim identical(@points, old @points)
 
   @check_on_shift(worker)
@@ -141,6 +161,10 @@ pub fn Site.open_permit(edit self, worker: Worker, id: PermitId) fails Refusal {
 pub fn Site.close_permit(edit self, worker: Worker, id: PermitId) fails Refusal {
   claim succeeds == ((old @on_shift).has(worker) and (old self).permits[id].is_active)
   claim if fails { identical(self, old self) } else { not @permits[id].is_active }
+  claim every other: PermitId, permit in (old self).permits {
+    other == id or @permits[other] == permit
+  }
+
   claim identical(@points, old @points)
 
   @check_on_shift(worker)
@@ -165,6 +189,8 @@ pub fn Site.begin_handover(edit self, outgoing: Worker, replacement: Worker) -> 
     @points.size == (old @points).size
       and every at, before in old @points { has_joined(before, @points[at], outgoing, replacement) }
   }
+
+  claim identical(@permits, old @permits)
 
   @check_on_shift(outgoing)
   @check_on_shift(replacement)
@@ -201,6 +227,8 @@ pub fn Site.finish_handover(edit self, outgoing: Worker, replacement: Worker) ->
 
   claim @points.size == (old @points).size
     and every at, before in old @points { has_left(before, @points[at], outgoing) }
+  claim not @on_shift.has(outgoing)
+  claim identical(@permits, old @permits)
 
   held = copy @on_shift[outgoing]
   for id in held {
