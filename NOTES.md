@@ -11,3 +11,18 @@
 4. No hasp holds more locks than it has holes.
 5. Nobody goes off shift while a lock of theirs is still on.
 6. A step that would break one of these rules changes nothing and is flagged. A step that's in order is never flagged.
+
+## Other rules
+- Coming on shift is never refused. Any other step is refused if its worker isn't on shift, or in these cases:
+  - Locking: the hasp is full, or the worker already has a lock on it.
+  - Unlocking: the worker has no lock there, or it's the last one and an open permit covers the point.
+  - Opening a permit: it's already open, or one of its points has no lock. Closing one: it isn't open.
+  - Going off shift: the worker still has a lock on.
+  - Handing over: the replacement isn't on shift or is the same worker, or a hasp that needs the replacement's lock is full.
+- Any worker on shift may open or close any permit, and a closed permit can be opened again.
+- At a change of shift the newcomers arrive, then the handovers are made one at a time as they're written, and then the rest leave. Other crews may act between those steps.
+- A replacement who already has a lock on a point doesn't add a second, and needs no free hole there. One worker may replace several.
+- A worker whose handover or departure is refused stays on shift with their locks, and later `shift` lines only affect them if they name them. The replacement comes on shift anyway.
+- A worker belongs to one crew, and hands over only within it. No worker can be called `shift`, `for` or `ends`.
+- Locks that are still on and permits that are still open when the script ends are listed, but aren't failures, since a script may cover only part of a shutdown.
+- A script with a mistake in it isn't rehearsed, and only its first mistake is reported.
