@@ -1,5 +1,5 @@
 // The permit desk, through which all crews share one site. Each action is a single step there.
-import ./site { PermitId, PointId, Site, Worker }
+import ./site { LockCount, PermitId, PointId, Site, Worker }
 
 pub locked port Plant = Site {
   arrive,
@@ -8,9 +8,8 @@ pub locked port Plant = Site {
   unlock,
   open_permit,
   close_permit,
-  begin_handover,
-  finish_handover,
-  lock_count,
+  hand_over,
+  lock_counts,
   covered_by,
   snapshot,
 }
@@ -32,7 +31,7 @@ pub data Change { point: PointId, event: Event, lock_count: Size }
 // Carries out the action and returns what it changed, in order. If the site refuses it, this fails
 // with the reason, and nothing has changed.
 pub fn perform(action: Action) -> List<Change> {
-  // No other crew acts between a handover's halves, or between a change and the count of locks.
+  // No other crew acts between a change and the count of locks.
   atomic Plant {
     match action {
       :arrive(worker) => {
@@ -59,21 +58,19 @@ pub fn perform(action: Action) -> List<Change> {
         Plant.close_permit(worker, permit)
         changes_at(Plant.covered_by(permit), :closed(permit))
       }
-      :hand_over(outgoing, replacement) => hand_over(outgoing, replacement)
+      :hand_over(outgoing, replacement) => {
+        handover = Plant.hand_over(outgoing, replacement)
+        changes_of(handover.applied, :lock_on(replacement))
+          + changes_of(handover.removed, :lock_off(outgoing))
+      }
     }
   }
 }
 
-fn hand_over(outgoing: Worker, replacement: Worker) -> List<Change> {
-  // The worker's locks come off only once the replacement's are on, and then they always do.
-  claim before Plant.finish_handover(from, to) { Plant.begin_handover(from, to) returned _ }
-  claim after Plant.begin_handover(from, to) returned _ { Plant.finish_handover(from, to) called }
-
-  applied = changes_at(Plant.begin_handover(outgoing, replacement), :lock_on(replacement))
-  removed = changes_at(Plant.finish_handover(outgoing, replacement), :lock_off(outgoing))
-  applied + removed
+fn changes_at(points: [PointId], event: Event) -> List<Change> {
+  changes_of(Plant.lock_counts(points), event)
 }
 
-fn changes_at(points: [PointId], event: Event) -> List<Change> {
-  points.map(point => Change { point, event, lock_count: Plant.lock_count(point) })
+fn changes_of(counts: [LockCount], event: Event) -> List<Change> {
+  counts.map(locks => Change { point: locks.point, event, lock_count: locks.count })
 }

@@ -11,6 +11,11 @@ pub type PermitId = index of Site.permits
 pub data Point { name: Text, holes: Holes, locks: Set<Worker> = Set() }
 pub data Permit { name: Text, covers: List<PointId>, is_active: Bool = false }
 
+pub data LockCount { point: PointId, count: Size }
+
+// The points where a handover put a lock on and took one off, with their counts after that half.
+pub data Handover { applied: List<LockCount>, removed: List<LockCount> }
+
 // Why a step couldn't be taken.
 pub type Refusal =
   | off_shift(Worker)
@@ -72,7 +77,9 @@ pub fn Site.add_permit(edit self, name: Str, take covers: List<PointId>) -> Perm
   PermitId.at(@permits, @permits.size - 1)
 }
 
-pub fn Site.lock_count(self, id: PointId) -> Size { @points[id].locks.size }
+pub fn Site.lock_counts(self, ids: [PointId]) -> List<LockCount> {
+  ids.map(id => LockCount { point: id, count: @points[id].locks.size })
+}
 
 pub fn Site.covered_by(self, id: PermitId) -> List<PointId> { @permits[id].covers }
 
@@ -172,10 +179,9 @@ pub fn Site.close_permit(edit self, worker: Worker, id: PermitId) fails Refusal 
   @permits[id].is_active = false
 }
 
-// The first half of a handover. The replacement applies a lock beside each of the outgoing
-// worker's, except where they have one already. Returns the points that got a new lock.
-pub fn Site.begin_handover(edit self, outgoing: Worker, replacement: Worker) -> List<PointId>
-    fails Refusal {
+// The replacement's locks go on, and then the outgoing worker's come off and that worker goes off
+// shift. The halves are private, so no caller can stop between them or run just one.
+pub fn Site.hand_over(edit self, outgoing: Worker, replacement: Worker) -> Handover fails Refusal {
   spec are_both_here = (old @on_shift).has(outgoing) and (old @on_shift).has(replacement)
   spec has_room = every point in old @points {
     if point.locks.has(outgoing) {
@@ -184,6 +190,27 @@ pub fn Site.begin_handover(edit self, outgoing: Worker, replacement: Worker) -> 
   }
 
   claim succeeds == (are_both_here and outgoing != replacement and has_room)
+
+  // All of the outgoing worker's locks move, and nobody else's, or else nothing changes.
+  claim if fails { identical(self, old self) }
+  claim if succeeds {
+    @points.size == (old @points).size and every at, before in old @points {
+      has_taken_over(before, @points[at], outgoing, replacement)
+    }
+  }
+
+  claim identical(@permits, old @permits)
+
+  joined = @begin_handover(outgoing, replacement)
+  applied = @lock_counts(joined)
+  left = @finish_handover(outgoing, replacement)
+  Handover { applied, removed: @lock_counts(left) }
+}
+
+// The first half of a handover. The replacement applies a lock beside each of the outgoing
+// worker's, except where they have one already. Returns the points that got a new lock.
+fn Site.begin_handover(edit self, outgoing: Worker, replacement: Worker) -> List<PointId>
+    fails Refusal {
   claim if fails { identical(self, old self) }
   claim if succeeds {
     @points.size == (old @points).size
@@ -220,10 +247,15 @@ pub fn Site.begin_handover(edit self, outgoing: Worker, replacement: Worker) -> 
 
 // The second half of a handover, which can't be refused. The outgoing worker removes all of their
 // locks and goes off shift. Returns the points that lost a lock.
-pub fn Site.finish_handover(edit self, outgoing: Worker, replacement: Worker) -> List<PointId> {
+fn Site.finish_handover(edit self, outgoing: Worker, replacement: Worker) -> List<PointId> {
   require outgoing != replacement
   require @on_shift.has(outgoing) and @on_shift.has(replacement)
   require @on_shift[replacement].has_all(@on_shift[outgoing])
+
+  // No lock comes off until the replacement has one beside it.
+  proved require every point in @points {
+    if point.locks.has(outgoing) { point.locks.has(replacement) }
+  }
 
   claim @points.size == (old @points).size
     and every at, before in old @points { has_left(before, @points[at], outgoing) }
@@ -285,32 +317,13 @@ spec fn has_left(before: Point, after: Point, outgoing: Worker) -> Bool {
   }
 }
 
-// The two halves together move all of the outgoing worker's locks, and nobody else's, or else
-// change nothing. This is only here to be proved.
-pub fn handover_is_all_or_nothing(
-  before: Site,
-  outgoing: Worker,
-  replacement: Worker,
-) -> ProofOnly<Bool> {
-  claim result
-
-  var site = copy before
-  _ = site.begin_handover(outgoing, replacement) catch _ {
-    return proof_only(identical(site, before))
-  }
-
-  _ = site.finish_handover(outgoing, replacement)
-  proof_only(
-    site.points.size == before.points.size and every at,
-    point in before.points {
-      every tag: Worker {
-        site.points[at].locks.has(tag)
-          == if tag == replacement {
-            point.locks.has(replacement) or point.locks.has(outgoing)
-          } else {
-            tag != outgoing and point.locks.has(tag)
-          }
+spec fn has_taken_over(before: Point, after: Point, outgoing: Worker, replacement: Worker) -> Bool {
+  every tag: Worker {
+    after.locks.has(tag)
+      == if tag == replacement {
+        before.locks.has(replacement) or before.locks.has(outgoing)
+      } else {
+        tag != outgoing and before.locks.has(tag)
       }
-    },
-  )
+  }
 }

@@ -74,11 +74,18 @@ test "in a handover the replacement's lock goes on before the worker's comes off
   site.lock("cy", valve)  // That fills the valve's hasp, but cy needs no second lock there.
   site.open_permit("ann", pump)
 
+  var in_one_step = copy site
+  expect in_one_step.hand_over("ann", "cy") == Handover {
+    applied: [LockCount { point: breaker, count: 2 }],
+    removed: [LockCount { point: breaker, count: 1 }, LockCount { point: valve, count: 1 }],
+  }
+
   expect site.begin_handover("ann", "cy") == [breaker]
   expect site.points.all(point => point.locks == Set.of(["ann", "cy"]))
   expect site.finish_handover("ann", "cy") == [breaker, valve]
   expect site.points.all(point => point.locks == Set.of(["cy"]))
   expect not site.on_shift.has("ann")
+  expect site == in_one_step
 }
 
 test "one full hasp stops the whole handover" {
@@ -87,13 +94,13 @@ test "one full hasp stops the whole handover" {
   site.lock("ann", breaker)
   site.lock("ann", valve)
   before = copy site
-  expect site.begin_handover("ann", "cy") fails :no_hole_for_replacement([_])
-  expect site.begin_handover("ann", "di") fails :off_shift("di")
-  expect site.begin_handover("di", "ann") fails :off_shift("di")
+  expect site.hand_over("ann", "cy") fails :no_hole_for_replacement([_])
+  expect site.hand_over("ann", "di") fails :off_shift("di")
+  expect site.hand_over("di", "ann") fails :off_shift("di")
   expect site == before
 }
 
 test "a worker can't hand over to themselves" {
   var (site, _) = site_with_breaker()
-  expect site.begin_handover("cy", "cy") fails :own_replacement
+  expect site.hand_over("cy", "cy") fails :own_replacement
 }
