@@ -31,6 +31,34 @@ pub data Change { point: PointId, event: Event, lock_count: Size }
 // Carries out the action and returns what it changed, in order. If the site refuses it, this fails
 // with the reason, and nothing has changed.
 pub fn perform(action: Action) -> List<Change> {
+  // The site is only asked for this action, so nobody's step is taken under another worker's name.
+  claim before Plant.arrive(worker) { action == :arrive(worker) }
+  claim before Plant.leave(worker) { action == :leave(worker) }
+  claim before Plant.lock(worker, point) { action == :lock(worker, point) }
+  claim before Plant.unlock(worker, point) { action == :unlock(worker, point) }
+  claim before Plant.open_permit(worker, permit) { action == :open(worker, permit) }
+  claim before Plant.close_permit(worker, permit) { action == :close(worker, permit) }
+  claim before Plant.hand_over(from, to) { action == :hand_over(from, to) }
+
+  // It's asked just once, and its answer is the desk's.
+  claim Plant.arrive.calls.size
+      + Plant.leave.calls.size
+      + Plant.lock.calls.size
+      + Plant.unlock.calls.size
+      + Plant.open_permit.calls.size
+      + Plant.close_permit.calls.size
+      + Plant.hand_over.calls.size
+    == 1
+  claim succeeds == match action {
+    :arrive(_) => Plant.arrive returned _
+    :leave(_) => Plant.leave returned _
+    :lock(_, _) => Plant.lock returned _
+    :unlock(_, _) => Plant.unlock returned _
+    :open(_, _) => Plant.open_permit returned _
+    :close(_, _) => Plant.close_permit returned _
+    :hand_over(_, _) => Plant.hand_over returned _
+  }
+
   // No other crew acts between a change and the count of locks.
   atomic Plant {
     match action {

@@ -4,6 +4,7 @@
 import cli
 import io
 import system
+import ./desk { Plant }
 import ./races
 import ./rehearsal { Order }
 import ./report
@@ -22,6 +23,9 @@ const exit_passed: u8 = 0
 const exit_step_failed: u8 = 1
 const exit_bad_script: u8 = 2
 const exit_output_lost: u8 = 3
+
+// Once a rehearsal has begun, only the desk changes its site.
+claim never uses Plant except [desk.perform, Plant.snapshot]
 
 fn main() -> u8 {
   options = cli.read<Options>("lockout") catch e { return cli.report(e) }
