@@ -57,6 +57,16 @@ pub type Site {
     @permits.size >= (old @permits).size
       and every id: PermitId, before in (old self).permits { @permits[id].covers == before.covers }
   }
+  // A method that isn't listed here, even a new one, leaves the locks, open permits or shift alone.
+  claim every pub method except [lock, unlock, hand_over] {
+    every at, before in old @points { identical(@points[at].locks, before.locks) }
+  }
+  claim every pub method except [open_permit, close_permit] {
+    every id: PermitId, before in (old self).permits { @permits[id].is_active == before.is_active }
+  }
+  claim every pub method except [arrive, leave, hand_over] {
+    every worker: Worker { @on_shift.has(worker) == (old @on_shift).has(worker) }
+  }
   // Each worker's points agree with the tags on the hasps.
   claim every at, point in @points {
     every tag in point.locks { @on_shift[tag].has(at) }
@@ -65,14 +75,28 @@ pub type Site {
     every id in held { id < @points.size and @points[id].locks.has(worker) }
   }
 
-pub fn Site.new() -> Site { Site {} }
+pub fn Site.new() -> Site {
+  claim result.points.is_empty() and result.permits.is_empty() and result.on_shift.is_empty()
+
+  Site {}
+}
 
 pub fn Site.add_point(edit self, name: Str, holes: Holes) -> PointId {
+  claim result == (old @points).size and @points.size == result + 1
+  claim @points[result].name == name and @points[result].holes == holes
+  claim @points[result].locks.is_empty()
+  claim identical(@permits, old @permits)
+
   @points.push(Point { name, holes })
   @points.size - 1
 }
 
 pub fn Site.add_permit(edit self, name: Str, take covers: List<PointId>) -> PermitId {
+  claim Int(result) == (old @permits).size and @permits.size == Int(result) + 1
+  claim @permits[result].name == name and @permits[result].covers == old covers
+  claim not @permits[result].is_active
+  claim identical(@points, old @points)
+
   @permits.push(Permit { name, covers })
   PermitId.at(@permits, @permits.size - 1)
 }
@@ -87,6 +111,7 @@ pub fn Site.snapshot(self) -> Site { self }
 
 pub fn Site.arrive(edit self, worker: Worker) {
   claim @on_shift.has(worker)
+  claim same_shift_but_one(old self, self, worker)
   claim identical(@points, old @points)
   claim identical(@permits, old @permits)
 
@@ -97,6 +122,7 @@ pub fn Site.leave(edit self, worker: Worker) fails Refusal {
   claim succeeds
     == ((old @on_shift).has(worker) and every point in old @points { not point.locks.has(worker) })
   claim if fails { identical(self, old self) } else { not @on_shift.has(worker) }
+  claim same_shift_but_one(old self, self, worker)
   claim identical(@points, old @points)
   claim identical(@permits, old @permits)
 
@@ -151,10 +177,7 @@ pub fn Site.open_permit(edit self, worker: Worker, id: PermitId) fails Refusal {
   spec is_isolated = every point in before.covers { (old self).points[point].locks.size > 0 }
   claim succeeds == ((old @on_shift).has(worker) and not before.is_active and is_isolated)
   claim if fails { identical(self, old self) } else { @permits[id].is_active }
-  claim every other: PermitId, permit in (old self).permits {
-    other == id or @permits[other] == permit
-  }
-
+  claim same_permits_but_one(old self, self, id)
   claim identical(@points, old @points)
 
   @check_on_shift(worker)
@@ -168,10 +191,7 @@ pub fn Site.open_permit(edit self, worker: Worker, id: PermitId) fails Refusal {
 pub fn Site.close_permit(edit self, worker: Worker, id: PermitId) fails Refusal {
   claim succeeds == ((old @on_shift).has(worker) and (old self).permits[id].is_active)
   claim if fails { identical(self, old self) } else { not @permits[id].is_active }
-  claim every other: PermitId, permit in (old self).permits {
-    other == id or @permits[other] == permit
-  }
-
+  claim same_permits_but_one(old self, self, id)
   claim identical(@points, old @points)
 
   @check_on_shift(worker)
@@ -199,6 +219,8 @@ pub fn Site.hand_over(edit self, outgoing: Worker, replacement: Worker) -> Hando
     }
   }
 
+  claim if succeeds { @on_shift.has(replacement) and not @on_shift.has(outgoing) }
+  claim same_shift_but_one(old self, self, outgoing)
   claim identical(@permits, old @permits)
 
   joined = @begin_handover(outgoing, replacement)
@@ -301,6 +323,20 @@ spec fn same_locks_but_one(before: [Point], after: [Point], worker: Worker, id: 
     every tag: Worker {
       (tag == worker and at == id) or after[at].locks.has(tag) == before[at].locks.has(tag)
     }
+  }
+}
+
+// Says that nobody has come on or gone off shift, except perhaps this worker.
+spec fn same_shift_but_one(before: Site, after: Site, worker: Worker) -> Bool {
+  every other: Worker {
+    other == worker or after.on_shift.has(other) == before.on_shift.has(other)
+  }
+}
+
+// Says that no permit has been added or changed, except perhaps this one.
+spec fn same_permits_but_one(before: Site, after: Site, id: PermitId) -> Bool {
+  after.permits.size == before.permits.size and every other: PermitId, permit in before.permits {
+    other == id or after.permits[other] == permit
   }
 }
 
