@@ -16,18 +16,18 @@ pub data LockCount { point: PointId, count: Size }
 // The points where a handover put a lock on and took one off, with their counts after that half.
 pub data Handover { applied: List<LockCount>, removed: List<LockCount> }
 
-// Why a step couldn't be taken.
+// Why a step couldn't be taken. If several reasons apply, it's the one that comes first here.
 pub type Refusal =
   | off_shift(Worker)
   | already_locked(PointId)
   | hasp_full(PointId)
-  | no_hole_for_replacement(List<PointId>)
   | own_replacement
+  | no_hole_for_replacement(List<PointId>)
   | no_own_lock(PointId)
   | last_lock(PointId, PermitId)
   | locks_left(List<PointId>)
-  | not_locked(List<PointId>)
   | already_active
+  | not_locked(List<PointId>)
   | not_active
 
 pub type Site {
@@ -121,6 +121,12 @@ pub fn Site.arrive(edit self, worker: Worker) {
 pub fn Site.leave(edit self, worker: Worker) fails Refusal {
   claim succeeds
     == ((old @on_shift).has(worker) and every point in old @points { not point.locks.has(worker) })
+  claim if not (old @on_shift).has(worker) {
+    fails :off_shift(worker)
+  } else if fails {
+    fails :locks_left(ids) and lists_just(ids, old @points, point => point.locks.has(worker))
+  }
+
   claim if fails { identical(self, old self) } else { not @on_shift.has(worker) }
   claim same_shift_but_one(old self, self, worker)
   claim identical(@points, old @points)
@@ -138,6 +144,14 @@ pub fn Site.lock(edit self, worker: Worker, id: PointId) fails Refusal {
     == ((old @on_shift).has(worker)
       and not before.locks.has(worker)
       and before.locks.size < before.holes)
+  claim if not (old @on_shift).has(worker) {
+    fails :off_shift(worker)
+  } else if before.locks.has(worker) {
+    fails :already_locked(id)
+  } else if fails {
+    fails :hasp_full(id)
+  }
+
   claim if fails { identical(self, old self) } else { @points[id].locks.has(worker) }
   claim same_locks_but_one(old @points, @points, worker, id)
   claim identical(@permits, old @permits)
@@ -155,6 +169,14 @@ pub fn Site.unlock(edit self, worker: Worker, id: PointId) fails Refusal {
   spec is_needed = any permit in old @permits { permit.is_active and permit.covers.has(id) }
   spec is_own = (old @on_shift).has(worker) and before.locks.has(worker)
   claim succeeds == (is_own and not (is_needed and before.locks.size == 1))
+  claim if not (old @on_shift).has(worker) {
+    fails :off_shift(worker)
+  } else if not before.locks.has(worker) {
+    fails :no_own_lock(id)
+  } else if fails {
+    fails :last_lock(id, permit) and is_first_to_need(old self, permit, id)
+  }
+
   claim if fails { identical(self, old self) } else { not @points[id].locks.has(worker) }
 
   // Nobody else's lock comes off.
@@ -176,6 +198,15 @@ pub fn Site.open_permit(edit self, worker: Worker, id: PermitId) fails Refusal {
   spec before = (old self).permits[id]
   spec is_isolated = every point in before.covers { (old self).points[point].locks.size > 0 }
   claim succeeds == ((old @on_shift).has(worker) and not before.is_active and is_isolated)
+  claim if not (old @on_shift).has(worker) {
+    fails :off_shift(worker)
+  } else if before.is_active {
+    fails :already_active
+  } else if fails {
+    fails :not_locked(ids)
+      and ids == before.covers.filter(point => (old self).points[point].locks.size == 0)
+  }
+
   claim if fails { identical(self, old self) } else { @permits[id].is_active }
   claim same_permits_but_one(old self, self, id)
   claim identical(@points, old @points)
@@ -190,6 +221,12 @@ pub fn Site.open_permit(edit self, worker: Worker, id: PermitId) fails Refusal {
 
 pub fn Site.close_permit(edit self, worker: Worker, id: PermitId) fails Refusal {
   claim succeeds == ((old @on_shift).has(worker) and (old self).permits[id].is_active)
+  claim if not (old @on_shift).has(worker) {
+    fails :off_shift(worker)
+  } else if fails {
+    fails :not_active
+  }
+
   claim if fails { identical(self, old self) } else { not @permits[id].is_active }
   claim same_permits_but_one(old self, self, id)
   claim identical(@points, old @points)
@@ -203,13 +240,18 @@ pub fn Site.close_permit(edit self, worker: Worker, id: PermitId) fails Refusal 
 // shift. The halves are private, so no caller can stop between them or run just one.
 pub fn Site.hand_over(edit self, outgoing: Worker, replacement: Worker) -> Handover fails Refusal {
   spec are_both_here = (old @on_shift).has(outgoing) and (old @on_shift).has(replacement)
-  spec has_room = every point in old @points {
-    if point.locks.has(outgoing) {
-      point.locks.has(replacement) or point.locks.size < point.holes
-    }
-  }
-
+  spec has_room = every point in old @points { not lacks_hole(point, outgoing, replacement) }
   claim succeeds == (are_both_here and outgoing != replacement and has_room)
+  claim if not (old @on_shift).has(outgoing) {
+    fails :off_shift(outgoing)
+  } else if not (old @on_shift).has(replacement) {
+    fails :off_shift(replacement)
+  } else if outgoing == replacement {
+    fails :own_replacement
+  } else if fails {
+    fails :no_hole_for_replacement(ids)
+      and lists_just(ids, old @points, point => lacks_hole(point, outgoing, replacement))
+  }
 
   // All of the outgoing worker's locks move, and nobody else's, or else nothing changes.
   claim if fails { identical(self, old self) }
@@ -239,6 +281,7 @@ fn Site.begin_handover(edit self, outgoing: Worker, replacement: Worker) -> List
       and every at, before in old @points { has_joined(before, @points[at], outgoing, replacement) }
   }
 
+  claim every worker: Worker { @on_shift.has(worker) == (old @on_shift).has(worker) }
   claim identical(@permits, old @permits)
 
   @check_on_shift(outgoing)
@@ -246,6 +289,7 @@ fn Site.begin_handover(edit self, outgoing: Worker, replacement: Worker) -> List
   if outgoing == replacement { fail Refusal.own_replacement }
   joined = @on_shift[outgoing].difference(@on_shift[replacement])
   full = joined.filter(id => @points[id].is_full())
+  prove every at, point in @points { full.has(at) == lacks_hole(point, outgoing, replacement) }
   if not full.is_empty() { fail Refusal.no_hole_for_replacement(in_order(full)) }
 
   for id in joined {
@@ -282,6 +326,7 @@ fn Site.finish_handover(edit self, outgoing: Worker, replacement: Worker) -> Lis
   claim @points.size == (old @points).size
     and every at, before in old @points { has_left(before, @points[at], outgoing) }
   claim not @on_shift.has(outgoing)
+  claim same_shift_but_one(old self, self, outgoing)
   claim identical(@permits, old @permits)
 
   held = copy @on_shift[outgoing]
@@ -304,7 +349,12 @@ fn Site.finish_handover(edit self, outgoing: Worker, replacement: Worker) -> Lis
   in_order(held)
 }
 
-fn in_order(ids: Set<PointId>) -> List<PointId> { ids.keys().sorted() }
+fn in_order(ids: Set<PointId>) -> List<PointId> {
+  claim every id: PointId { result.has(id) == ids.has(id) }
+  claim every at in 1..result.size { result[at - 1] < result[at] }
+
+  ids.keys().sorted()
+}
 
 fn Site.active_permit_on(self, point: PointId) -> PermitId? {
   at = try @permits.find_where(permit => permit.is_active and permit.covers.has(point))
@@ -338,6 +388,28 @@ spec fn same_permits_but_one(before: Site, after: Site, id: PermitId) -> Bool {
   after.permits.size == before.permits.size and every other: PermitId, permit in before.permits {
     other == id or after.permits[other] == permit
   }
+}
+
+// Says that `ids` has each point that's at fault and no other, once each and in order.
+spec fn lists_just(ids: [PointId], points: [Point], is_at_fault: fn(Point) -> Bool) -> Bool {
+  (every id in ids { id < points.size and is_at_fault(points[id]) })
+    and (every at, point in points {
+      if is_at_fault(point) { ids.has(at) }
+    })
+    and every at in 1..ids.size { ids[at - 1] < ids[at] }
+}
+
+// Says that of the active permits that cover the point, this one was added first.
+spec fn is_first_to_need(site: Site, id: PermitId, point: PointId) -> Bool {
+  Int(id) < site.permits.size and every other: PermitId, permit in site.permits {
+    if Int(other) <= Int(id) {
+      (permit.is_active and permit.covers.has(point)) == (other == id)
+    }
+  }
+}
+
+spec fn lacks_hole(point: Point, outgoing: Worker, replacement: Worker) -> Bool {
+  point.locks.has(outgoing) and not point.locks.has(replacement) and point.locks.size >= point.holes
 }
 
 spec fn has_joined(before: Point, after: Point, outgoing: Worker, replacement: Worker) -> Bool {

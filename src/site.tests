@@ -9,9 +9,9 @@ fn site_with_breaker() -> (Site, PointId) {
 test "a hasp takes one lock for each hole" {
   var (site, breaker) = site_with_breaker()
   site.lock("ann", breaker)
-  expect site.lock("ann", breaker) fails :already_locked(_)
+  expect site.lock("ann", breaker) fails :already_locked(breaker)
   site.lock("bo", breaker)
-  expect site.lock("cy", breaker) fails :hasp_full(_)
+  expect site.lock("cy", breaker) fails :hasp_full(breaker)
   site.unlock("ann", breaker)
   site.lock("cy", breaker)
   expect site.points[breaker].locks == Set.of(["bo", "cy"])
@@ -20,14 +20,14 @@ test "a hasp takes one lock for each hole" {
 test "a worker can't take off someone else's lock" {
   var (site, breaker) = site_with_breaker()
   site.lock("ann", breaker)
-  expect site.unlock("bo", breaker) fails :no_own_lock(_)
+  expect site.unlock("bo", breaker) fails :no_own_lock(breaker)
   expect site.points[breaker].locks == Set.of(["ann"])
 }
 
 test "a worker leaves only once their locks are off, and can do nothing after that" {
   var (site, breaker) = site_with_breaker()
   site.lock("ann", breaker)
-  expect site.leave("ann") fails :locks_left([_])
+  expect site.leave("ann") fails :locks_left([breaker])
   site.unlock("ann", breaker)
   site.leave("ann")
   expect site.lock("ann", breaker) fails :off_shift("ann")
@@ -39,9 +39,9 @@ test "a permit opens only when every point that it covers is locked" {
   var (site, breaker) = site_with_breaker()
   valve = site.add_point("valve", 1)
   pump = site.add_permit("pump", [breaker, valve])
-  expect site.open_permit("cy", pump) fails :not_locked([_, _])
+  expect site.open_permit("cy", pump) fails :not_locked([breaker, valve])
   site.lock("ann", breaker)
-  expect site.open_permit("cy", pump) fails :not_locked([_])
+  expect site.open_permit("cy", pump) fails :not_locked([valve])
   expect site.close_permit("cy", pump) fails :not_active
   site.lock("bo", valve)
   site.open_permit("cy", pump)
@@ -57,9 +57,9 @@ test "the last lock stays on until every permit that covers its point is closed"
   site.open_permit("ann", pump)
   site.open_permit("bo", motor)
   site.unlock("ann", breaker)
-  expect site.unlock("bo", breaker) fails :last_lock(_, _)
+  expect site.unlock("bo", breaker) fails :last_lock(breaker, pump)
   site.close_permit("ann", pump)
-  expect site.unlock("bo", breaker) fails :last_lock(_, _)
+  expect site.unlock("bo", breaker) fails :last_lock(breaker, motor)
   site.close_permit("bo", motor)
   site.unlock("bo", breaker)
   expect site.points[breaker].locks.is_empty()
@@ -94,7 +94,7 @@ test "one full hasp stops the whole handover" {
   site.lock("ann", breaker)
   site.lock("ann", valve)
   before = copy site
-  expect site.hand_over("ann", "cy") fails :no_hole_for_replacement([_])
+  expect site.hand_over("ann", "cy") fails :no_hole_for_replacement([valve])
   expect site.hand_over("ann", "di") fails :off_shift("di")
   expect site.hand_over("di", "ann") fails :off_shift("di")
   expect site == before
@@ -103,4 +103,31 @@ test "one full hasp stops the whole handover" {
 test "a worker can't hand over to themselves" {
   var (site, _) = site_with_breaker()
   expect site.hand_over("cy", "cy") fails :own_replacement
+}
+
+test "a refusal names every point at fault and no other, whatever order they were locked in" {
+  var (site, breaker) = site_with_breaker()
+  valve = site.add_point("valve", 1)
+  fuse = site.add_point("fuse", 1)
+  spare = site.add_point("spare", 1)
+  pump = site.add_permit("pump", [fuse, spare, valve])
+  site.lock("bo", spare)
+  expect site.open_permit("ann", pump) fails :not_locked([fuse, valve])
+  for point in [fuse, breaker, valve] { site.lock("ann", point) }
+  expect site.leave("ann") fails :locks_left([breaker, valve, fuse])
+  expect site.hand_over("ann", "cy") fails :no_hole_for_replacement([valve, fuse])
+}
+
+test "where several reasons apply, the first is given" {
+  var (site, _) = site_with_breaker()
+  valve = site.add_point("valve", 1)
+  pump = site.add_permit("pump", [valve])
+  expect site.open_permit("di", pump) fails :off_shift("di")
+  expect site.close_permit("di", pump) fails :off_shift("di")
+  site.lock("ann", valve)
+  site.open_permit("ann", pump)
+  expect site.lock("ann", valve) fails :already_locked(valve)
+  expect site.unlock("bo", valve) fails :no_own_lock(valve)
+  expect site.hand_over("di", "ed") fails :off_shift("di")
+  expect site.hand_over("ann", "di") fails :off_shift("di")
 }
