@@ -65,6 +65,30 @@ fn Model.allows(edit self, request: Request) -> Bool {
   true
 }
 
+// The count of locks after each change that a request made, or none if it was refused.
+type Answer { counts: List<(PointId, Int)>? }
+
+fn Model.counts(self, spots: [Spot]) -> List<(PointId, Int)> {
+  spots.map(spot => (point_id(spot), @count(spot)))
+}
+
+fn Model.answer(edit self, request: Request) -> Answer {
+  before = copy self
+  if not @allows(request) { return Answer { counts: none } }
+  counts: List<(PointId, Int)> = match request {
+    :arrive(_) | :leave(_) => []
+    :lock(_, spot) | :unlock(_, spot) => @counts([spot])
+    :open(_, job) | :close(_, job) => @counts(job.covers)
+    :hand_over(from, to) => {
+      held = Spot.all.filter(spot => before.locks.has((from, spot)))
+      joined = held.filter(spot => not before.locks.has((to, spot)))
+      joined.map(spot => (point_id(spot), before.count(spot) + 1)) + @counts(held)
+    }
+  }
+
+  Answer { counts }
+}
+
 fn empty_site() -> Site {
   var start = Site.new()
   points = Spot.all.map(spot => start.add_point(spot.name, spot.holes))
@@ -81,8 +105,7 @@ fn point_id(spot: Spot) -> PointId { Int(spot) }
 
 fn permit_id(job: Job) -> PermitId { PermitId.at(layout.permits, Int(job)) }
 
-// Returns whether the desk carried out the request.
-fn is_accepted(request: Request) -> Bool {
+fn ask_desk(request: Request) -> Answer {
   action: Action = match request {
     :arrive(name) => :arrive(name.name)
     :leave(name) => :leave(name.name)
@@ -93,9 +116,11 @@ fn is_accepted(request: Request) -> Bool {
     :hand_over(from, to) => :hand_over(from.name, to.name)
   }
 
-  _ = perform(action) catch _ { return false }
-  true
+  changes = perform(action) catch _ { return Answer { counts: none } }
+  Answer { counts: changes.map(change => (change.point, Int(change.lock_count))) }
 }
+
+fn is_accepted(request: Request) -> Bool { ask_desk(request).counts is not none }
 
 // Reads the shared site as a Model.
 fn observed() -> Model {
@@ -125,10 +150,10 @@ fn begin_work() -> Model {
 
 with Plant = empty_site()
 
-test "the desk accepts just what the model does" (requests: List<Request>) {
+test "the desk answers just as the model does" (requests: List<Request>) {
   var model = begin_work()
   for request in requests {
-    expect is_accepted(request) == model.allows(request)
+    expect ask_desk(request) == model.answer(request)
     expect observed() == model
   }
 }
@@ -154,9 +179,7 @@ test "crews that act at once get the answers of some sequential order" (crews: [
     () => concurrency_check.merge(
       cores.map(
         crews,
-        requests => requests.map(
-          request => concurrency_check.call(request, Timing {}, is_accepted)
-        ),
+        requests => requests.map(request => concurrency_check.call(request, Timing {}, ask_desk)),
       )
     ),
   )
@@ -165,7 +188,7 @@ test "crews that act at once get the answers of some sequential order" (crews: [
   expect concurrency_check.find_violation(
     start,
     calls,
-    (model, call) => call.result == model.allows(call.request),
+    (model, call) => call.result == model.answer(call.request),
   ) is none
 }
 
@@ -178,4 +201,12 @@ test "nobody sees a handover half done, or gets between its halves" {
   )
 
   expect accepted[0] != accepted[2] and not accepted[1]
+}
+
+test "nobody gets between a change and its count of locks" {
+  _ = begin_work()
+  races: List<Request> = [:lock(:bo, :breaker), :lock(:cy, :breaker)]
+  answers = simulate(only: [], () => cores.map(races, ask_desk))
+  breaker = point_id(:breaker)
+  expect answers.flat_map(answer => answer.counts else []).sorted() == [(breaker, 2), (breaker, 3)]
 }
