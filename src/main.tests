@@ -1,5 +1,7 @@
 // These tests run the real main on a simulated machine.
 import server/scenarios { CommandResult, run_command, start_command }
+import ./drawn
+import ./model
 
 const handover = """
   point breaker holes 2
@@ -145,6 +147,25 @@ test "a step that fails only in another order is flagged, and that order can be 
       == CommandResult { stdout: "{history} In 1 order tried, no other step failed.\n" }
     expect run_command("race --order 2").stdout.contains("would have failed:\n  {failure}\n")
     expect run_command("race --tries 0").exit_code == 2
+  })
+}
+
+// The script is in both sides so that a failure shows it.
+fn expect_output(script_text: Str, arguments: Str, expected: model.Output) {
+  expect (script_text, run_command(arguments, input: script_text))
+    == (script_text, CommandResult { exit_code: expected.exit_code, stdout: expected.stdout })
+}
+
+test "a drawn script gets the model's report and exit code" (seed: u64) with scenarios {
+  drawn.Drawn { text, procedure } = drawn.draw(seed)
+  runs = procedure.fixed_orders().map(order => procedure.run(order))
+  with_tool(() => {
+    for order in 1..=2 {
+      for tries in 1..=2 {
+        expected = procedure.output(runs[order - 1], runs[..tries])
+        expect_output(text, "--order {order} --tries {tries}", expected)
+      }
+    }
   })
 }
 

@@ -1,0 +1,180 @@
+// Draws scripts at random, each as its text and as the steps that the model takes it to mean.
+// Steps that are drawn blindly nearly all fail, so most are redrawn until the model allows them.
+import random { Rng }
+import ./model { Deed, Layout, Permit, Point, Procedure, Step, World }
+
+pub data Drawn { text: Text, procedure: Procedure }
+
+const point_names: List<Text> = ["valve#2", "breaker", "fuse"]
+const permit_names: List<Text> = ["pump", "motor"]
+
+table Crew | workers: List<Text> {
+  riggers  | ["ed", "flo", "di"]
+  fitters  | ["bo", "ann", "cy"]
+  painters | ["gus", "Ann", "hal"]
+}
+
+// `roster` has the workers on the crew's latest shift line, which may be this one.
+data Line { crew: Crew, minute: Int, words: Text, deeds: List<Deed>, roster: List<Text> }
+
+pub fn draw(seed: u64) -> Drawn {
+  var rng = random.new(seed)
+  layout = draw_layout(edit rng)
+  crews = Crew.all.first_items(pick(edit rng, [1, 2, 2, 3, 3]))
+  mistakes_in_ten = pick(edit rng, [0, 0, 1, 4])
+  shared_in_ten = pick(edit rng, [0, 3, 7])
+
+  var world = World { layout }, lines = List<Line>(), minute = pick(edit rng, [0, 360, 1435])
+  for _ in 0..rng.below(40) {
+    if rng.below(10) >= shared_in_ten { minute += pick(edit rng, [1, 1, 1, 9, 60, 1440, 6000]) }
+    crew = pick(edit rng, crews)
+    is_careless = rng.below(10) < mistakes_in_ten
+    for _ in 0..10 {
+      line = draw_line(edit rng, layout, crew, minute, lines.filter(line => line.crew == crew))
+      var next = copy world
+      if take_steps(edit next, line.deeds) or is_careless {
+        world = next
+        lines.push(line)
+        break
+      }
+    }
+  }
+
+  write(edit rng, layout, crews, lines)
+}
+
+fn pick<T: Copy>(edit rng: Rng, choices: [T]) -> T { choices[rng.below(choices.size)] }
+
+// Returns at least one of the names, in any order.
+fn pick_some(edit rng: Rng, names: [Text]) -> List<Text> {
+  var shuffled = copy names
+  rng.shuffle(edit shuffled)
+  shuffled.truncate(1 + rng.below(names.size))
+  shuffled
+}
+
+fn draw_layout(edit rng: Rng) -> Layout {
+  points = pick_some(edit rng, point_names)
+  Layout {
+    points: points.map(name => Point { name, holes: pick(edit rng, [1, 2, 2, 3, 9]) }),
+    permits: permit_names.map(name => Permit { name, covers: pick_some(edit rng, points) }),
+  }
+}
+
+// Returns whether the model allowed all of them.
+fn take_steps(edit world: World, deeds: [Deed]) -> Bool {
+  var are_all_allowed = true
+  for deed in deeds {
+    if world.objection(deed) is none { _ = world.apply(deed) } else { are_all_allowed = false }
+  }
+
+  are_all_allowed
+}
+
+// `earlier` has the crew's lines so far.
+fn draw_line(edit rng: Rng, layout: Layout, crew: Crew, minute: Int, earlier: [Line]) -> Line {
+  roster = copy earlier.last()?.roster else []
+  known = crew.workers.filter(worker => earlier.any(line => line.roster.has(worker)))
+  if known.is_empty() or rng.below(5) == 0 {
+    return draw_shift(edit rng, crew, minute, roster, known)
+  }
+
+  worker = pick(edit rng, known)
+  verb = pick(edit rng, ["locks", "locks", "unlocks", "unlocks", "opens", "opens", "closes"])
+  choices = if verb is "opens" | "closes" { permit_names } else { layout.points.map(it => it.name) }
+  targets = List.filled_by(pick(edit rng, [1, 1, 2]), _ => pick(edit rng, choices))
+  deeds = targets.map(target => match verb {
+    "locks" => Deed.lock(worker, target)
+    "unlocks" => Deed.unlock(worker, target)
+    "opens" => Deed.open(worker, target)
+    else => Deed.close(worker, target)
+  })
+
+  Line { crew, minute, words: "{worker} {verb} {targets.join(" ")}", deeds, roster }
+}
+
+fn draw_shift(edit rng: Rng, crew: Crew, minute: Int, before: [Text], known: [Text]) -> Line {
+  var roster = pick_some(edit rng, crew.workers)
+  if rng.below(8) == 0 { roster.clear() }
+
+  var entries = List<Text>(), handovers = List<Deed>(), replaced = List<Text>()
+  for worker in roster {
+    outgoing = known.filter(other => {
+      not roster.has(other) and not replaced.has(other) and rng.below(3) > 0
+    })
+
+    if outgoing.is_empty() { entries.push(worker) }
+    for other in outgoing {
+      entries.push("{worker} for {other}")
+      handovers.push(:hand_over(other, worker))
+      replaced.push(other)
+    }
+  }
+
+  newcomers = roster.filter(worker => not before.has(worker))
+  leavers = before.filter(worker => not roster.has(worker) and not replaced.has(worker))
+  deeds = newcomers.map(it => Deed.arrive(it)) + handovers + leavers.map(it => Deed.leave(it))
+  listed = entries.join(pick(edit rng, [", ", ",", " , "]))
+  words = "shift {if roster.is_empty() { "ends" } else { listed }}"
+  Line { crew, minute, words, deeds, roster }
+}
+
+fn write(edit rng: Rng, layout: Layout, crews: [Crew], lines: [Line]) -> Drawn {
+  var text = layout.points.map(point => "point {point.name} holes {point.holes}")
+  for permit in layout.permits {
+    text.push("permit {permit.name} covers {permit.covers.join(" ")}")
+  }
+
+  var procedure = Procedure { layout, crews: [] }
+  for crew in crews {
+    text.push("crew {crew.name}")
+    var day = 1, steps = List<Step>()
+    for line in lines.filter(line => line.crew == crew) {
+      if rng.below(8) == 0 { text.push(pick(edit rng, ["", "# 06:00 shift ends"])) }
+      if model.day_of(line.minute) > day {
+        day = model.day_of(line.minute)
+        text.push("day {day}")
+      }
+
+      time = model.clock_text(line.minute).trim_prefix(pick(edit rng, ["", "0"]))
+      comment = pick(edit rng, ["", "", " #fuse"])
+      text.push("{pick(edit rng, ["", "  ", "\t"])}{time} {line.words}{comment}")
+      for deed in line.deeds {
+        steps.push(Step { crew: crew.name, line_number: text.size, minute: line.minute, deed })
+      }
+    }
+
+    procedure.crews.push(steps)
+  }
+
+  line_end = pick(edit rng, ["\n", "\r\n"])
+  Drawn { text: text.join(line_end) + pick(edit rng, ["", line_end]), procedure }
+}
+
+// Without this, the tests that draw scripts could pass and never reach a rule.
+test "drawn scripts meet every refusal, and some are sound or only fail in another order" {
+  outputs = List.filled_by(100, seed => {
+    procedure = draw(u64(seed)).procedure
+    runs = procedure.fixed_orders().map(order => procedure.run(order))
+    procedure.output(runs[0], runs)
+  })
+
+  for words in [
+    "isn't on shift",
+    "they already have a lock on it",
+    "its hasp is full",
+    "no lock on it carries their tag",
+    "it's the last lock",
+    "it's already open",
+    "there's no lock on",
+    "it isn't open",
+    "they still have a lock on",
+    "there's no free hole on",
+  ] {
+    expect outputs.any(output => output.stdout.contains(words))
+  }
+
+  unflagged = outputs.filter(output => output.stdout.contains("No step failed"))
+  expect unflagged.any(output => output.exit_code == 1)
+  expect unflagged.any(output => output.exit_code == 0 and output.stdout.contains("taking over"))
+}

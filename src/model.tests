@@ -1,0 +1,274 @@
+// A slow, plain model of the whole command, from a script's steps to its report and exit code.
+// It must use none of the program's code, or one slip could be in both.
+
+pub data Point { name: Text, holes: Int }
+pub data Permit { name: Text, covers: List<Text> }
+pub data Layout { points: List<Point>, permits: List<Permit> }
+
+// Workers, points and permits all go by name.
+pub type Deed =
+  | arrive(Text)
+  | leave(Text)
+  | lock(Text, Text)
+  | unlock(Text, Text)
+  | open(Text, Text)
+  | close(Text, Text)
+  | hand_over(Text, Text)
+
+// `minute` counts from the start of day 1.
+pub data Step { crew: Text, line_number: Int, minute: Int, deed: Deed }
+pub data Procedure { layout: Layout, crews: List<List<Step>> }
+
+pub data World {
+  layout: Layout,
+  here: Set<Text> = Set(),
+  locks: Set<(Text, Text)> = Set(),
+  open_permits: Set<Text> = Set(),
+}
+
+fn World.tags_on(self, point: Text) -> List<Text> {
+  @locks.filter(((_, at)) => at == point).map(((worker, _)) => worker).sorted()
+}
+
+fn World.held_by(self, worker: Text) -> List<Text> {
+  @layout.points.map(point => point.name).filter(point => @locks.has((worker, point)))
+}
+
+fn World.is_full(self, name: Text) -> Bool {
+  @layout.points.any(point => point.name == name and @tags_on(name).size == point.holes)
+}
+
+fn World.covered_by(self, name: Text) -> List<Text> {
+  @layout.permits.filter(permit => permit.name == name).flat_map(permit => permit.covers)
+}
+
+fn World.active(self) -> List<Text> {
+  @layout.permits.map(permit => permit.name).filter(name => @open_permits.has(name))
+}
+
+fn World.is_safe(self) -> Bool {
+  @active().all(permit => @covered_by(permit).all(point => not @tags_on(point).is_empty()))
+    and @layout.points.all(point => @tags_on(point.name).size <= point.holes)
+    and @locks.all(((worker, _)) => @here.has(worker))
+}
+
+// `points` are those whose histories show the failure.
+pub data Objection { reason: Text, points: List<Text> = [] }
+
+fn object_if(is_wrong: Bool, reason: Str, points: [Text] = []) -> Objection? {
+  if is_wrong { Objection { reason, points: copy points } } else { none }
+}
+
+fn object_to_any(points: [Text], reason: Str) -> Objection? {
+  object_if(not points.is_empty(), "{reason} {points.join(", ")}", points)
+}
+
+fn World.absence(self, worker: Text, points: [Text] = []) -> Objection? {
+  object_if(not @here.has(worker), "{worker} isn't on shift", points)
+}
+
+pub fn World.objection(self, deed: Deed) -> Objection? {
+  match deed {
+    :arrive(_) => none
+    :leave(worker) =>
+      @absence(worker) else object_to_any(@held_by(worker), "they still have a lock on")
+    :lock(worker, point) => @absence(worker, [point])
+      else object_if(@locks.has((worker, point)), "they already have a lock on it", [point])
+      else object_if(@is_full(point), "its hasp is full", [point])
+    :unlock(worker, point) => @absence(worker, [point])
+      else object_if(not @locks.has((worker, point)), "no lock on it carries their tag", [point])
+      else @objection_to_last_lock(point)
+    :open(worker, permit) => {
+      bare = @covered_by(permit).filter(point => @tags_on(point).is_empty())
+      @absence(worker)
+        else object_if(@open_permits.has(permit), "it's already open")
+        else object_to_any(bare, "there's no lock on")
+    }
+    :close(worker, permit) =>
+      @absence(worker) else object_if(not @open_permits.has(permit), "it isn't open")
+    :hand_over(from, to) => {
+      full = @held_by(from).filter(point => not @locks.has((to, point)) and @is_full(point))
+      @absence(from) else @absence(to) else object_to_any(full, "there's no free hole on")
+    }
+  }
+}
+
+fn World.objection_to_last_lock(self, point: Text) -> Objection? {
+  needing = @active().filter(permit => @covered_by(permit).has(point))
+  permit = try needing.first()
+  object_if(@tags_on(point).size == 1, "it's the last lock, and permit {permit} is open", [point])
+}
+
+// A line of one point's history, apart from its time.
+pub data Row { point: Text, state: Text, what: Text }
+
+// Takes a step that has no objection. No lock that goes on or comes off may leave the site unsafe.
+pub fn World.apply(edit self, deed: Deed) -> List<Row> {
+  var rows = List<Row>()
+  match deed {
+    :arrive(worker) => @here.add(worker)
+    :leave(worker) => @here.swap_remove(worker)
+    :lock(worker, point) => {
+      @locks.add((worker, point))
+      rows.push(@row(point, "{worker} locks"))
+    }
+    :unlock(worker, point) => {
+      @locks.swap_remove((worker, point))
+      rows.push(@row(point, "{worker} unlocks"))
+    }
+    :open(_, permit) => {
+      @open_permits.add(permit)
+      rows = @covered_by(permit).map(point => @row(point, "permit {permit} opens"))
+    }
+    :close(_, permit) => {
+      @open_permits.swap_remove(permit)
+      rows = @covered_by(permit).map(point => @row(point, "permit {permit} closes"))
+    }
+    :hand_over(from, to) => {
+      for point in @held_by(from) {
+        if @locks.add((to, point)) {
+          rows.push(@row(point, "{to} locks, taking over from {from}"))
+        }
+
+        expect @is_safe()
+        @locks.swap_remove((from, point))
+        rows.push(@row(point, "{from} unlocks, handing over to {to}"))
+      }
+
+      @here.swap_remove(from)
+    }
+  }
+
+  expect @is_safe()
+  rows
+}
+
+fn World.row(self, point: Text, what: Str) -> Row {
+  Row { point, state: counted(@tags_on(point).size, "lock"), what }
+}
+
+fn counted(count: Int, noun: Str) -> Text {
+  if count == 1 { "1 {noun}" } else { "{count} {noun}s" }
+}
+
+pub fn day_of(minute: Int) -> Int { minute / 1440 + 1 }
+
+pub fn clock_text(minute: Int) -> Text {
+  "{(minute / 60 % 24).zero_pad(2)}:{(minute % 60).zero_pad(2)}"
+}
+
+fn attempt(deed: Deed) -> Text {
+  match deed {
+    :arrive(worker) => "{worker} can't come on shift"
+    :leave(worker) => "{worker} can't go off shift"
+    :lock(worker, point) => "{worker} can't lock {point}"
+    :unlock(worker, point) => "{worker} can't unlock {point}"
+    :open(worker, permit) => "{worker} can't open {permit}"
+    :close(worker, permit) => "{worker} can't close {permit}"
+    :hand_over(from, to) => "{from} can't hand over to {to}"
+  }
+}
+
+// One order of a script's steps. Each is a crew's position, and a position in that crew's steps.
+pub type Sequence = List<(Int, Int)>
+
+pub fn Procedure.step(self, id: (Int, Int)) -> Step { @crews[id.0][id.1] }
+
+fn Procedure.step_ids(self) -> Sequence {
+  var ids = List<(Int, Int)>()
+  for crew, steps in @crews {
+    for at in 0..steps.size { ids.push((crew, at)) }
+  }
+
+  ids
+}
+
+// Orders 1 and 2.
+pub fn Procedure.fixed_orders(self) -> List<Sequence> {
+  as_listed = @step_ids().sorted_by(id => (@step(id).minute, id.0, id.1))
+  in_reverse = @step_ids().sorted_by(id => (@step(id).minute, -id.0, id.1))
+  [as_listed, in_reverse]
+}
+
+pub fn Procedure.has_shared_minute(self) -> Bool {
+  steps = @crews.flat_map(steps => steps)
+  steps.any(one => steps.any(other => one.crew != other.crew and one.minute == other.minute))
+}
+
+// `report` stops before the search of other orders. `failures` has the words for each failed step.
+pub data Run { report: Text, failures: Map<(Int, Int), Text> }
+
+pub fn Procedure.run(self, order: Sequence) -> Run {
+  var world = World { layout: @layout }
+  var rows = List<(Text, Row)>(), failures = Map<(Int, Int), Text>()
+  for id in order {
+    Step { crew, line_number, minute, deed } = @step(id)
+    time = "day {day_of(minute)} {clock_text(minute)}"
+    if world.objection(deed) is some(objection) {
+      failures[id] = "line {line_number}, {time}, crew {crew}: {attempt(deed)}: {objection.reason}"
+      what = "{attempt(deed)} (line {line_number})"
+      for point in objection.points { rows.push((time, Row { point, state: "FAILED", what })) }
+    } else {
+      for row in world.apply(deed) { rows.push((time, row)) }
+    }
+  }
+
+  var report = ""
+  for point in @layout.points {
+    report.add(world.history(point, rows.filter(((_, row)) => row.point == point.name)))
+  }
+
+  still_open = world.active()
+  if not still_open.is_empty() {
+    report.add("Permits still open: {still_open.join(", ")}\n\n")
+  }
+
+  if failures.is_empty() {
+    report.add("No step failed, out of {order.size}.\n")
+  } else {
+    report.add("{failures.size} of {counted(order.size, "step")} would have failed:\n")
+    for _, failure in failures { report.add("  {failure}\n") }
+  }
+
+  Run { report, failures }
+}
+
+fn World.history(self, point: Point, rows: [(Text, Row)]) -> Text {
+  var text = "{point.name} ({counted(point.holes, "hole")})\n"
+  if rows.is_empty() { text.add("  Never locked.\n") }
+  time_width = rows.map(((time, _)) => time.size).max() else 0
+  state_width = rows.map(((_, row)) => row.state.size).max() else 0
+  for (time, row) in rows {
+    text.add("  {time.pad_end(time_width)}  {row.state.pad_end(state_width)}  {row.what}\n")
+  }
+
+  tags = @tags_on(point.name)
+  if not tags.is_empty() { text.add("  Still locked by {tags.join(", ")}.\n") }
+  text + "\n"
+}
+
+pub data Output { stdout: Text, exit_code: u8 }
+
+// What the command gives when it shows one run, and `tried` has the runs of orders 1 to N.
+pub fn Procedure.output(self, shown: Run, tried: [Run]) -> Output {
+  var flagged = Set.of(shown.failures.keys()), others = List<Text>()
+  for at, run in tried {
+    for id, failure in run.failures {
+      if flagged.add(id) { others.push("  {failure} (see --order {at + 1})\n") }
+    }
+  }
+
+  var stdout = copy shown.report
+  if @has_shared_minute() {
+    stdout.add("\nSome crews act in the same minute. In {counted(tried.size, "order")} tried, ")
+    stdout.add(
+      if others.is_empty() {
+        "no other step failed.\n"
+      } else {
+        "{counted(others.size, "other step")} failed:\n{others.join("")}"
+      }
+    )
+  }
+
+  Output { stdout, exit_code: if flagged.is_empty() { 0 } else { 1 } }
+}
