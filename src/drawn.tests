@@ -17,30 +17,77 @@ table Crew | workers: List<Text> {
 // `roster` has the workers on the crew's latest shift line, which may be this one.
 data Line { crew: Crew, minute: Int, words: Text, deeds: List<Deed>, roster: List<Text> }
 
+// A script that's still being drawn. `world` is how things stand after its lines, taken in turn.
+type Draft { crews: List<Crew>, world: World, lines: List<Line> = [], minute: Int }
+
 pub fn draw(seed: u64) -> Drawn {
   var rng = random.new(seed)
-  layout = draw_layout(edit rng)
-  crews = Crew.all.first_items(pick(edit rng, [1, 2, 2, 3, 3]))
+  var draft = Draft.new(edit rng, pick(edit rng, [1, 2, 2, 3, 3]))
   mistakes_in_ten = pick(edit rng, [0, 0, 1, 4])
   shared_in_ten = pick(edit rng, [0, 3, 7])
-
-  var world = World { layout }, lines = List<Line>(), minute = pick(edit rng, [0, 360, 1435])
   for _ in 0..rng.below(40) {
-    if rng.below(10) >= shared_in_ten { minute += pick(edit rng, [1, 1, 1, 9, 60, 1440, 6000]) }
-    crew = pick(edit rng, crews)
-    is_careless = rng.below(10) < mistakes_in_ten
-    for _ in 0..10 {
-      line = draw_line(edit rng, layout, crew, minute, lines.filter(line => line.crew == crew))
-      var next = copy world
-      if take_steps(edit next, line.deeds) or is_careless {
-        world = next
-        lines.push(line)
-        break
-      }
+    if rng.below(10) >= shared_in_ten {
+      draft.minute += pick(edit rng, [1, 1, 1, 9, 60, 1440, 6000])
     }
+
+    draft.add_line(edit rng, mistakes_in_ten)
   }
 
-  write(edit rng, layout, crews, lines)
+  write(edit rng, draft.world.layout, draft.crews, draft.lines)
+}
+
+// Draws a script with few enough orders to try them all. At most five of its steps are in the one
+// or two minutes that crews may share, and the steps after those can depend on how they went.
+pub fn draw_race(seed: u64) -> Drawn {
+  var rng = random.new(seed)
+  var draft = Draft.new(edit rng, pick(edit rng, [2, 3]))
+  draft.add_quiet_lines(edit rng, 8)
+  step_limits: List<List<Int>> = [[5], [5], [3, 2]]
+  for step_limit in pick(edit rng, step_limits) {
+    draft.minute += 1
+    for _ in 0..10 {
+      var next = copy draft
+      next.add_line(edit rng, 1)
+      step_count =
+        next.lines.filter(line => line.minute == next.minute).sum(line => line.deeds.size)
+      if step_count <= step_limit { draft = next }
+    }
+
+    draft.add_quiet_lines(edit rng, rng.below(3))
+  }
+
+  write(edit rng, draft.world.layout, draft.crews, draft.lines)
+}
+
+fn Draft.new(edit rng: Rng, crew_count: Int) -> Draft {
+  Draft {
+    crews: copy Crew.all[..crew_count],
+    world: World { layout: draw_layout(edit rng) },
+    minute: pick(edit rng, [0, 360, 1435]),
+  }
+}
+
+fn Draft.add_line(edit self, edit rng: Rng, mistakes_in_ten: Int) {
+  crew = pick(edit rng, @crews)
+  earlier = @lines.filter(line => line.crew == crew)
+  is_careless = rng.below(10) < mistakes_in_ten
+  for _ in 0..10 {
+    line = draw_line(edit rng, @world.layout, crew, @minute, earlier)
+    var next = copy @world
+    if take_steps(edit next, line.deeds) or is_careless {
+      @world = next
+      @lines.push(line)
+      return
+    }
+  }
+}
+
+// Each line has a minute to itself.
+fn Draft.add_quiet_lines(edit self, edit rng: Rng, count: Int) {
+  for _ in 0..count {
+    @minute += 1
+    @add_line(edit rng, 0)
+  }
 }
 
 fn pick<T: Copy>(edit rng: Rng, choices: [T]) -> T { choices[rng.below(choices.size)] }
@@ -177,4 +224,11 @@ test "drawn scripts meet every refusal, and some are sound or only fail in anoth
   unflagged = outputs.filter(output => output.stdout.contains("No step failed"))
   expect unflagged.any(output => output.exit_code == 1)
   expect unflagged.any(output => output.exit_code == 0 and output.stdout.contains("taking over"))
+}
+
+test "some drawn races have a step that fails in neither order 1 nor order 2, but in another" {
+  expect any seed in 0..100 {
+    procedure = draw_race(u64(seed)).procedure
+    procedure.failing_in(procedure.all_orders()) != procedure.failing_in(procedure.fixed_orders())
+  }
 }

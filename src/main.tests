@@ -169,6 +169,28 @@ test "a drawn script gets the model's report and exit code" (seed: u64) with sce
   })
 }
 
+// The model doesn't know how order N is shuffled. So this finds which of the script's orders the
+// command prints for each N, and works out from those all that the search should say.
+test "each order that a report names is the first to give that failure under --order" (
+  seed: u64,
+  shown_order: u8,
+) with scenarios {
+  drawn.Drawn { text, procedure } = drawn.draw_race(seed)
+  possible = procedure.all_orders().map(order => procedure.run(order))
+  with_tool(() => {
+    runs = List.filled_by(25, at => {
+      printed = run_command("--order {at + 1} --tries 1", input: text).stdout
+      run = possible.first_where(run => printed.starts_with(run.report))
+      copy run else panic("no order of this script gives this report:\n{text}\n{printed}")
+    })
+
+    expect_output(text, "", procedure.output(runs[0], runs[..20]))
+    shown = Int(shown_order) % runs.size
+    expect_output(text, "--order {shown + 1}", procedure.output(runs[shown], runs[..20]))
+    expect_output(text, "--tries 25", procedure.output(runs[0], runs))
+  })
+}
+
 test "a script that can't be read exits with 2, and isn't rehearsed" with scenarios {
   with_tool(() => {
     expect run_command("x")

@@ -190,7 +190,22 @@ pub fn Procedure.fixed_orders(self) -> List<Sequence> {
   [as_listed, in_reverse]
 }
 
-pub fn Procedure.has_shared_minute(self) -> Bool {
+// Returns every order that keeps to the clock and to each crew's own sequence.
+pub fn Procedure.all_orders(self) -> List<Sequence> {
+  ids = @step_ids()
+  var orders: List<Sequence> = [[]]
+  for minute in ids.map(id => @step(id).minute).sorted() {
+    due = ids.filter(id => @step(id).minute == minute)
+    orders = orders.flat_map(order => {
+      left = due.filter(id => not order.has(id))
+      left.filter(((crew, at)) => not left.has((crew, at - 1))).map(id => order + [id])
+    })
+  }
+
+  orders
+}
+
+fn Procedure.has_shared_minute(self) -> Bool {
   steps = @crews.flat_map(steps => steps)
   steps.any(one => steps.any(other => one.crew != other.crew and one.minute == other.minute))
 }
@@ -231,6 +246,11 @@ pub fn Procedure.run(self, order: Sequence) -> Run {
   }
 
   Run { report, failures }
+}
+
+// Returns the steps that fail in at least one of the orders.
+pub fn Procedure.failing_in(self, orders: [Sequence]) -> Set<(Int, Int)> {
+  Set.of(orders.flat_map(order => @run(order).failures.keys()))
 }
 
 fn World.history(self, point: Point, rows: [(Text, Row)]) -> Text {

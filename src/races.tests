@@ -1,3 +1,5 @@
+import ./drawn { Drawn }
+
 // Returns the line and the first failing order of each race, or none if there was no search.
 fn races_in(text: Str, order_count: Order) -> List<(Int, Int)>? {
   plan = script.parse(text) catch problem { panic("{problem.message}") }
@@ -31,4 +33,29 @@ test "crews that never share a minute need no search" {
 
 test "a step that has already failed isn't reported again" {
   expect races_in("{borrowed_hole("18:00")}\n19:00 ed unlocks breaker", 2) == []
+}
+
+fn position(id: StepId) -> (Int, Int) { (id.crew, id.step) }
+
+// An order of five steps comes up in at least 1 shuffle in 120, so this many should meet them all.
+const enough_orders = 2000
+
+test "the shuffles reach every order of a small script, and no other" (seed: u64) {
+  Drawn { text, procedure } = drawn.draw_race(seed)
+  plan = script.parse(text)
+  reached = List.filled_by(enough_orders, at => {
+    rehearsal.rehearse(plan, at + 1).log.map(entry => position(entry.id))
+  })
+
+  expect Set.of(reached) == Set.of(procedure.all_orders())
+}
+
+test "a long search flags just the steps that fail in some order" (seed: u64, shown_order: Order) {
+  Drawn { text, procedure } = drawn.draw_race(seed)
+  plan = script.parse(text)
+  shown = rehearsal.rehearse(plan, shown_order)
+  found = search(plan, shown, enough_orders)?.races else Map()
+  flagged = (shown.failures().keys() + found.keys()).map(position)
+  expect (text, flagged.sorted())
+    == (text, procedure.failing_in(procedure.all_orders()).keys().sorted())
 }
