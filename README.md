@@ -69,7 +69,7 @@ The exit code is 0 if no step failed, 1 if one did, 2 if the script or an option
 A name is one word, with no commas, and its case matters. It has to be declared, or be in a `shift` line, before it's used. A word that starts with `#` begins a comment.
 
 ## Crews that act in the same minute
-A procedure may work only if one crew happens to go first. So when crews share a minute, the script is rehearsed in 20 orders, and a step that fails in any of them is flagged, with that order's number. Order 1 takes the crews as they're listed, order 2 takes them in reverse, and the rest shuffle their steps together. The same script and options always give the same report.
+A procedure may work only if one crew happens to go first. So when crews share a minute, the script is rehearsed in 20 orders, and a step that fails in any of them is flagged, with that order's number. Order 1 takes the crews as they're listed, order 2 takes them in reverse, and the rest shuffle their steps together, with every order equally likely. The same script and options always give the same report.
 
 - `--order N` prints the history for order N, in place of order 1.
 - `--tries N` tries orders 1 to N. They're a sample, so a failure that needs a rare order can be missed.

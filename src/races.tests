@@ -27,6 +27,37 @@ test "a shuffle finds a step that only fails between two of another crew's" {
   expect races_in(borrowed_hole("18:00"), 20) is some([(5, order)]) and order > 2
 }
 
+// This has seven orders, and the handover fails only between the riggers' last two steps.
+const late_borrowed_hole = """
+  point breaker holes 2
+  point valve holes 1
+  point fuse holes 1
+  crew fitters
+    06:00 shift ann, cy
+    06:10 ann locks breaker
+    18:00 shift cy for ann
+  crew riggers
+    07:00 shift ed
+    18:00 ed locks valve fuse
+    18:00 ed unlocks valve fuse
+    18:00 ed locks breaker
+    18:00 ed unlocks breaker
+  """
+
+test "a race late in a crew's busy minute is found in the usual number of tries" {
+  expect races_in(late_borrowed_hole, 20) is some([(7, _)])
+}
+
+test "each order is about as likely as any other" {
+  plan = script.parse(late_borrowed_hole)
+  var counts = Map<List<StepId>, Int>()
+  for order in 3..1403 {
+    counts.increment(rehearsal.rehearse(plan, order).log.map(entry => entry.id))
+  }
+
+  expect counts.size == 7 and counts.all((_, count) => 150 <= count <= 250)
+}
+
 test "crews that never share a minute need no search" {
   expect races_in(borrowed_hole("17:59"), 20) is none
 }
@@ -37,8 +68,8 @@ test "a step that has already failed isn't reported again" {
 
 fn position(id: StepId) -> (Int, Int) { (id.crew, id.step) }
 
-// An order of five steps comes up in at least 1 shuffle in 120, so this many should meet them all.
-const enough_orders = 2000
+// Five steps of three crews have at most 30 orders, so this many shuffles should meet them all.
+const enough_orders = 700
 
 test "the shuffles reach every order of a small script, and no other" (seed: u64) {
   Drawn { text, procedure } = drawn.draw_race(seed)

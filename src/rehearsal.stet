@@ -38,28 +38,44 @@ pub fn rehearse(plan: Script, order: Order = 1) -> Rehearsal {
 fn run_crews(plan: Script, order: Order) -> List<Entry> {
   with Turns = Line.new(plan.crews.size) {
     logs = tasks.map_index(plan.crews.size, crew => run_crew(crew, plan.crews[crew].steps, order))
-    var numbered = logs.flat_map(log => log)
+
+    // These loops move the entries, where `flat_map` and `map` would copy each one.
+    var numbered = List<(Int, Entry)>(), entries = List<Entry>()
+    for log in take logs { numbered.append(log) }
     numbered.sort_by_int(((turn, _)) => turn)
-    numbered.map(((_, entry)) => entry)
+    for (_, entry) in take numbered { entries.push(entry) }
+    entries
   }
 }
 
 // A step that's refused changes nothing, and the crew goes on, so that one rehearsal can find
 // several faults. Each entry comes with the number of its turn.
 fn run_crew(crew: Size, steps: [Step], order: Order) -> List<(Int, Entry)> {
-  var log = List<(Int, Entry)>(), rng = random.stream(order, crew)
+  var log = List<(Int, Entry)>()
+  ranks = ranks_in(order, crew, steps)
   for at, step in steps {
-    rank = match order {
-      1 => crew
-      2 => -crew
-      else => rng.below(Int.max_value())
-    }
-
-    turn = turns.wait_for_turn(Ticket { time: step.time, rank, crew })
+    turn = turns.wait_for_turn(Ticket { time: step.time, rank: ranks[at], crew })
     outcome = Outcome.done(desk.perform(step.action)) catch refusal { :refused(refusal) }
     log.push((turn, Entry { id: StepId { crew, step: at }, outcome }))
   }
 
   turns.finish()
   log
+}
+
+// Returns each step's rank among the steps that crews take in its minute.
+fn ranks_in(order: Order, crew: Size, steps: [Step]) -> List<Int> {
+  if order == 1 { return List.filled(steps.size, Int(crew)) }
+  if order == 2 { return List.filled(steps.size, -crew) }
+
+  // Sorting a crew's ranks within each minute makes every order equally likely. Without that, a
+  // high rank holds up the crew's later steps, and other crews seldom get between those.
+  var rng = random.stream(order, crew)
+  var ranks = List.filled_by(steps.size, _ => rng.below(Int.max_value())), start = 0
+  for minute in steps.chunks_by(step => step.time) {
+    ranks[start..start + minute.size].sort()
+    start += minute.size
+  }
+
+  ranks
 }
