@@ -40,7 +40,7 @@ pub fn perform(action: Action) -> List<Change> {
   claim before Plant.close_permit(worker, permit) { action == :close(worker, permit) }
   claim before Plant.hand_over(from, to) { action == :hand_over(from, to) }
 
-  // It's asked just once, and its answer is the desk's.
+  // It's asked just once, and the action is refused if and only if the site refuses it.
   claim Plant.arrive.calls.size
       + Plant.leave.calls.size
       + Plant.lock.calls.size

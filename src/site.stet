@@ -308,6 +308,14 @@ fn Site.begin_handover(edit self, outgoing: Worker, replacement: Worker) -> List
   }
 
   @on_shift[replacement].add_all(joined)
+
+  // Without this step, the proof that workers' points still agree with the hasps can get stuck.
+  prove every at, point in @points {
+    every tag in point.locks { @on_shift[tag].has(at) }
+  } by {
+    prove has_joined((old @points)[at], point, outgoing, replacement)
+  }
+
   in_order(joined)
 }
 
