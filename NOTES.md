@@ -3,6 +3,7 @@
 ## Open questions
 - **Can a worker hand over on a full hasp?** Here they can't. The replacement's lock has to go on before the worker's comes off, so it needs a free hole, even where other locks would keep the point locked meanwhile.
 - **Whose lock does a permit need?** Here anyone's will do, since the spec only asks that each point is locked. Some plants want a lock from each person who works under the permit.
+- **Is a sample of orders enough?** When crews share a minute, rule 6 only holds for the orders that are tried, so a procedure that fails in a rare one can pass. A real shutdown has far too many to try them all. A larger `--tries` narrows the gap, and takes that much longer.
 
 ## Rules that must always hold
 1. A point that an active permit covers never has zero locks, at any step, even in the middle of a handover.
@@ -19,8 +20,10 @@
   - Opening a permit: it's already open, or one of its points has no lock. Closing one: it isn't open.
   - Going off shift: the worker still has a lock on.
   - Handing over: the replacement isn't on shift or is the same worker, or a hasp that needs the replacement's lock is full.
+- Where several of those reasons apply, the first is given, and in a handover the outgoing worker's absence comes before the replacement's. A reason lists every point at fault, in the permit's order for an opening and otherwise as they're declared. If several open permits need a last lock, it names the one that's declared first.
+- A failed lock or unlock is shown in its point's history. Any other failure is shown in the histories of the points that its reason lists.
 - Any worker on shift may open or close any permit, and a closed permit can be opened again.
-- At a change of shift the newcomers arrive, then the handovers are made one at a time as they're written, and then the rest leave. Other crews may act between those steps.
+- At a change of shift the newcomers arrive and then the handovers are made, one at a time as they're written. Then the rest leave, in the order of the `shift` line before. Other crews may act between those steps.
 - A replacement who already has a lock on a point doesn't add a second, and needs no free hole there. One worker may replace several.
 - A worker whose handover or departure is refused stays on shift with their locks, and later `shift` lines only affect them if they name them. The replacement comes on shift anyway.
 - A worker belongs to one crew, and hands over only within it. No worker can be called `shift`, `for` or `ends`.

@@ -75,19 +75,26 @@ A procedure may work only if one crew happens to go first. So when crews share a
 - `--tries N` tries orders 1 to N. They're a sample, so a failure that needs a rare order can be missed.
 
 ## What's proved, and what's tested
-Proved, for every state that the site can be in, including the middle of a handover:
+Proved, before and after every step, and between a handover's two halves:
 - A point that an open permit covers has at least one lock.
 - No hasp holds more locks than it has holes.
 - Every lock belongs to a worker who is on shift.
 
 Proved of each step on the site:
-- Unlocking takes off that worker's lock and no other.
-- A handover's two halves, run one after the other, move all of the outgoing worker's locks to the replacement and touch nobody else's, or else change nothing. The second half is called only after the first has succeeded, and is always called then.
+- Locking and unlocking put on or take off that worker's lock, and no other.
+- A handover moves all of the outgoing worker's locks to the replacement and touches nobody else's, or else changes nothing. The replacement's locks are all on before any come off, which is also checked at run time.
 - A refused step changes nothing, and each kind of step is refused in just the cases that NOTES.md lists.
+- A refusal gives the first of those reasons that applies. Where it lists points, they're all of those at fault and no others. For a last lock, it names the first open permit that covers the point.
+- Only locking, unlocking and handing over change the locks. Only opening or closing a permit changes whether it's open. A worker comes on or goes off shift only by their own arrival, departure or handover.
+- A site starts empty, a new point has no locks, and a new permit is closed. Adding one leaves the locks, the other permits and the shift alone.
 
-Checked at run time, in every handover: the replacement's locks are all on before any of the outgoing worker's come off.
+Proved of the desk, which is the only code that changes the site during a rehearsal:
+- It passes each step that it's given to the site just once, with the same workers, point or permit, and refuses it if and only if the site does.
+
+The proofs stop at the desk. They also don't rule out a panic, as from a point or a permit that the site doesn't have. Reading the script refuses those, which is only tested.
 
 Only tested:
-- That no other crew acts between a handover's halves, and that crews who act at once get the answers of some sequential order of their steps.
-- Reading the script, passing each of its steps to the site in order of time, the search of other orders, and the report.
-- Size: two weeks of 200 crews and 2,000 points, which is 62,800 steps, take about 2 seconds for all 20 orders.
+- That crews who act at once get the answers and counts of locks of some sequential order of their steps, and never see a handover half done.
+- Reading the script, giving each of its steps to the desk in order of time, the history, putting a refusal into words, and the exit code. Scripts of up to three crews and three points are drawn at random, and the command's whole output is compared with a plain model's (src/model.tests).
+- The search of other orders, on drawn scripts with up to five steps in shared minutes. There 700 tries reach every order, and flag just the steps that fail in one. Each order that a report names is the first to give that failure under `--order`. The usual 20 tries can miss a failure even in scripts that small.
+- Size: two weeks of 200 crews and 2,000 points, which is 62,800 steps, take under 2 seconds for all 20 orders.
