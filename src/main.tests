@@ -150,6 +150,33 @@ test "a step that fails only in another order is flagged, and that order can be 
   })
 }
 
+// The fitters borrow the breaker's only hole early in their minute, and the riggers late in theirs.
+// Few orders bring those together.
+const rare_race = """
+  point breaker holes 1
+  point valve holes 2
+  point fuse holes 2
+  point fan holes 2
+  point belt holes 2
+  crew fitters
+    06:00 shift ann
+    07:00 ann locks breaker
+    07:00 ann unlocks breaker
+    07:00 ann locks valve fuse fan belt
+  crew riggers
+    07:00 shift ed, flo, di
+    07:00 ed locks valve fuse fan belt breaker
+    07:00 ed unlocks breaker
+  """
+
+test "a procedure that fails only in a rare order is flagged" with scenarios {
+  with_tool(() => {
+    run = run_command("", input: rare_race)
+    expect run.exit_code == 1
+    expect run.stdout.contains("can't lock breaker: its hasp is full (see --order ")
+  })
+}
+
 // The script is in both sides so that a failure shows it.
 fn expect_output(script_text: Str, arguments: Str, expected: model.Output) {
   expect (script_text, run_command(arguments, input: script_text))
