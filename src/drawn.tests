@@ -59,6 +59,28 @@ pub fn draw_race(seed: u64) -> Drawn {
   write(edit rng, draft.world.layout, draft.crews, draft.lines)
 }
 
+// Draws a script with busy minutes, which works in orders 1 and 2. It works in every order but for
+// its last lines, so if it fails at all, it tends to be in few of them.
+pub fn draw_near_miss(seed: u64) -> Drawn {
+  var rng = random.new(seed)
+  var draft = Draft.new(edit rng, pick(edit rng, [2, 2, 3]))
+  draft.add_quiet_lines(edit rng, 8)
+  draft.minute += 1
+  safe_tries = rng.below(16)
+  for at in 0..safe_tries + 30 {
+    var next = copy draft
+    if rng.below(12) == 0 { next.minute += 1 }
+    next.add_burst(edit rng)
+    drawn = write(edit rng, next.world.layout, next.crews, next.lines)
+    if not drawn.procedure.failing_in(drawn.procedure.fixed_orders()).is_empty() { continue }
+    can_fail = drawn.procedure.can_fail()
+    if at < safe_tries and not can_fail { draft = next }
+    if at >= safe_tries and can_fail { return drawn }
+  }
+
+  write(edit rng, draft.world.layout, draft.crews, draft.lines)
+}
+
 fn Draft.new(edit rng: Rng, crew_count: Int) -> Draft {
   Draft {
     crews: copy Crew.all[..crew_count],
@@ -79,6 +101,29 @@ fn Draft.add_line(edit self, edit rng: Rng, mistakes_in_ten: Int) {
       @lines.push(line)
       return
     }
+  }
+}
+
+// Adds a line or two, and then often undoes the first, since a crew that has put things back only
+// gets in another's way in the orders that interrupt it.
+fn Draft.add_burst(edit self, edit rng: Rng) {
+  start = @lines.size
+  for _ in 0..pick(edit rng, [1, 1, 2]) { @add_line(edit rng, 0) }
+  first = copy @lines.get(start) else return
+  if rng.below(4) == 0 { return }
+
+  roster = copy @lines.last_where(line => line.crew == first.crew)?.roster else []
+  for deed in reverse first.deeds {
+    (words, undoing) = match deed {
+      :lock(worker, point) => ("{worker} unlocks {point}", Deed.unlock(worker, point))
+      :unlock(worker, point) => ("{worker} locks {point}", Deed.lock(worker, point))
+      :open(worker, permit) => ("{worker} closes {permit}", Deed.close(worker, permit))
+      :close(worker, permit) => ("{worker} opens {permit}", Deed.open(worker, permit))
+      :arrive(_) | :leave(_) | :hand_over(_, _) => continue
+    }
+
+    _ = take_steps(edit @world, [undoing])
+    @lines.push(Line { crew: first.crew, minute: @minute, words, deeds: [undoing], roster })
   }
 }
 
@@ -231,4 +276,17 @@ test "some drawn races have a step that fails in neither order 1 nor order 2, bu
     procedure = draw_race(u64(seed)).procedure
     procedure.failing_in(procedure.all_orders()) != procedure.failing_in(procedure.fixed_orders())
   }
+}
+
+test "the model's two ways of trying every order agree" (seed: u64) {
+  procedure = draw_race(seed).procedure
+  expect procedure.can_fail() == not procedure.failing_in(procedure.all_orders()).is_empty()
+}
+
+test "about half of the drawn near misses can fail" {
+  expect 15
+    <= List
+      .filled_by(50, seed => u64(seed))
+      .count(seed => draw_near_miss(seed).procedure.can_fail())
+    <= 35
 }

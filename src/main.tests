@@ -196,6 +196,18 @@ test "a drawn script gets the model's report and exit code" (seed: u64) with sce
   })
 }
 
+// The seeds are fixed, since a quick run would draw too few to meet a rare order.
+test "a drawn script passes only if it works in every order" with scenarios {
+  set_time_limit(120s)
+  with_tool(() => {
+    for seed in 0..100 {
+      drawn.Drawn { text, procedure } = drawn.draw_near_miss(u64(seed))
+      exit_code: u8 = if procedure.can_fail() { 1 } else { 0 }
+      expect (text, run_command("", input: text).exit_code) == (text, exit_code)
+    }
+  })
+}
+
 // The model doesn't know how order N is shuffled. So this finds which of the script's orders the
 // command prints for each N, and works out from those all that the search should say.
 test "each order that a report names is the first to give that failure under --order" (

@@ -205,6 +205,30 @@ pub fn Procedure.all_orders(self) -> List<Sequence> {
   orders
 }
 
+// Whether a step fails in any order. This follows every order a step at a time, and merges those
+// that reach the same state, so it can take on scripts that have too many to list.
+pub fn Procedure.can_fail(self) -> Bool {
+  var states: List<(List<Int>, World)> = [(@crews.map(_ => 0), World { layout: @layout })]
+  for minute in @step_ids().map(id => @step(id).minute).sorted() {
+    var next_states = List<(List<Int>, World)>()
+    for (taken, world) in states {
+      for crew, at in taken {
+        step = @crews[crew].get(at) else continue
+        if step.minute != minute { continue }
+        if world.objection(step.deed) is not none { return true }
+        var next_taken = copy taken, next_world = copy world
+        next_taken[crew] += 1
+        _ = next_world.apply(step.deed)
+        next_states.push_unique((next_taken, next_world))
+      }
+    }
+
+    states = next_states
+  }
+
+  false
+}
+
 fn Procedure.has_shared_minute(self) -> Bool {
   steps = @crews.flat_map(steps => steps)
   steps.any(one => steps.any(other => one.crew != other.crew and one.minute == other.minute))
