@@ -3,7 +3,7 @@
 ## Open questions
 - **Can a worker hand over on a full hasp?** Here they can't. The replacement's lock has to go on before the worker's comes off, so it needs a free hole, even where other locks would keep the point locked meanwhile.
 - **Whose lock does a permit need?** Here anyone's will do, since the spec only asks that each point is locked. Some plants want a lock from each person who works under the permit.
-- **Is a sample of orders enough?** When crews share a minute, rule 6 only holds for the orders that are tried, so a procedure that fails in a rare one can pass. A real shutdown has far too many to try them all. A larger `--tries` narrows the gap, and takes that much longer.
+- **Does a report have to list every step that could fail?** When crews share a minute, it lists those that fail in the orders that are tried. That's at least one if any can fail, but others may only show once it's mended.
 
 ## Rules that must always hold
 1. A point that an active permit covers never has zero locks, at any step, even in the middle of a handover.
@@ -12,6 +12,7 @@
 4. No hasp holds more locks than it has holes.
 5. Nobody goes off shift while a lock of theirs is still on.
 6. A step that would break one of these rules changes nothing and is flagged. A step that's in order is never flagged.
+7. A script only passes if no step fails in any order of the steps that crews take in the same minute, unless `--tries` is below 3.
 
 ## Other rules
 - Coming on shift is never refused. Any other step is refused if its worker isn't on shift, or in these cases:
@@ -26,6 +27,6 @@
 - At a change of shift the newcomers arrive and then the handovers are made, one at a time as they're written. Then the rest leave, in the order of the `shift` line before. Other crews may act between those steps.
 - A replacement who already has a lock on a point doesn't add a second, and needs no free hole there. One worker may replace several.
 - A worker whose handover or departure is refused stays on shift with their locks, and later `shift` lines only affect them if they name them. The replacement comes on shift anyway.
-- A worker belongs to one crew, and hands over only within it. No worker can be called `shift`, `for` or `ends`.
+- A worker belongs to one crew, and hands over only within it, which rule 7's search relies on. No worker can be called `shift`, `for` or `ends`.
 - Locks that are still on and permits that are still open when the script ends are listed, but aren't failures, since a script may cover only part of a shutdown.
 - A script with a mistake in it isn't rehearsed, and only its first mistake is reported.

@@ -71,8 +71,10 @@ A name is one word, with no commas, and its case matters. It has to be declared,
 ## Crews that act in the same minute
 A procedure may work only if one crew happens to go first. So when crews share a minute, the script is rehearsed in 20 orders, and a step that fails in any of them is flagged, with that order's number. Order 1 takes the crews as they're listed, order 2 takes them in reverse, and the rest shuffle their steps together, with every order equally likely. The same script and options always give the same report.
 
+Order 3 isn't left to chance. If order 1 works, lockout works out whether any order at all makes a step fail, and steers order 3 into that failure. So a script only passes if it works in every order. A script that fails may have more faults than are listed, so mend those and rehearse it again.
+
 - `--order N` prints the history for order N, in place of order 1.
-- `--tries N` tries orders 1 to N. They're a sample, so a failure that needs a rare order can be missed.
+- `--tries N` tries orders 1 to N. More tries may list more of a failing script's faults at once. With fewer than 3, a script that can fail may pass.
 
 ## What's proved, and what's tested
 Proved, before and after every step, and between a handover's two halves:
@@ -96,5 +98,6 @@ The proofs stop at the desk. They also don't rule out a panic, as from a point o
 Only tested:
 - That crews who act at once get the answers and counts of locks of some sequential order of their steps, and never see a handover half done.
 - Reading the script, giving each of its steps to the desk in order of time, the history, putting a refusal into words, and the exit code. Scripts of up to three crews and three points are drawn at random, and the command's whole output is compared with a plain model's (src/model.tests).
-- The search of other orders, on drawn scripts with up to five steps in shared minutes. There 700 tries reach every order, and flag just the steps that fail in one. Each order that a report names is the first to give that failure under `--order`. The usual 20 tries can miss a failure even in scripts that small.
+- The search of other orders, on drawn scripts with up to five steps in shared minutes. There 700 tries reach every order, and flag just the steps that fail in one. Each order that a report names is the first to give that failure under `--order`.
+- That a script only passes if it works in every order. Drawn scripts of up to three crews, with busy minutes, are compared with a model that follows all of their orders.
 - Size: two weeks of 200 crews and 2,000 points, which is 62,800 steps, take under 2 seconds for all 20 orders.

@@ -90,3 +90,15 @@ test "a long search flags just the steps that fail in some order" (seed: u64, sh
   expect (text, flagged.sorted())
     == (text, procedure.failing_in(procedure.all_orders()).keys().sorted())
 }
+
+fn is_flagged(plan: Script, order_count: Order) -> Bool {
+  shown = rehearsal.rehearse(plan)
+  found = search(plan, shown, order_count)?.races else Map()
+  not shown.failures().is_empty() or not found.is_empty()
+}
+
+test "three tries flag a script if any order of it fails" (seed: u64) {
+  for Drawn { text, procedure } in [drawn.draw_near_miss(seed), drawn.draw_race(seed)] {
+    expect (text, is_flagged(script.parse(text), 3)) == (text, procedure.can_fail())
+  }
+}

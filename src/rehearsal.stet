@@ -2,6 +2,7 @@
 import random
 import tasks
 import ./desk { Change, Plant }
+import ./hazards { Lead }
 import ./script { Script, Step }
 import ./site { Refusal, Site }
 import ./turns { Line, Ticket, Turns }
@@ -9,6 +10,9 @@ import ./turns { Line, Ticket, Turns }
 // Numbers the ways to interleave the steps that different crews take in the same minute. In order 1
 // the crews go as the script lists them, in order 2 they go in reverse, and the rest are shuffles.
 pub type Order = Int where it >= 1
+
+// This shuffle is steered into a failure, if order 1 has none and some other order has one.
+const steered_order = 3
 
 pub type Outcome = done(List<Change>) | refused(Refusal)
 
@@ -36,8 +40,14 @@ pub fn rehearse(plan: Script, order: Order = 1) -> Rehearsal {
 }
 
 fn run_crews(plan: Script, order: Order) -> List<Entry> {
+  var ranks = List.filled_by(plan.crews.size, crew => ranks_in(order, crew, plan.crews[crew].steps))
+  if order == steered_order and hazards.find(plan, rehearse(plan, 1).log) is some(lead) {
+    put_first(edit ranks, plan, lead)
+  }
+
   with Turns = Line.new(plan.crews.size) {
-    logs = tasks.map_index(plan.crews.size, crew => run_crew(crew, plan.crews[crew].steps, order))
+    logs =
+      tasks.map_index(plan.crews.size, crew => run_crew(crew, plan.crews[crew].steps, ranks[crew]))
 
     // These loops move the entries, where `flat_map` and `map` would copy each one.
     var numbered = List<(Int, Entry)>(), entries = List<Entry>()
@@ -50,9 +60,8 @@ fn run_crews(plan: Script, order: Order) -> List<Entry> {
 
 // A step that's refused changes nothing, and the crew goes on, so that one rehearsal can find
 // several faults. Each entry comes with the number of its turn.
-fn run_crew(crew: Size, steps: [Step], order: Order) -> List<(Int, Entry)> {
+fn run_crew(crew: Size, steps: [Step], ranks: [Int]) -> List<(Int, Entry)> {
   var log = List<(Int, Entry)>()
-  ranks = ranks_in(order, crew, steps)
   for at, step in steps {
     turn = turns.wait_for_turn(Ticket { time: step.time, rank: ranks[at], crew })
     outcome = Outcome.done(desk.perform(step.action)) catch refusal { :refused(refusal) }
@@ -78,4 +87,14 @@ fn ranks_in(order: Order, crew: Size, steps: [Step]) -> List<Int> {
   }
 
   ranks
+}
+
+// Gives the lead's steps, and their crews' earlier ones in that minute, ranks below any shuffle's.
+fn put_first(edit ranks: [List<Int>], plan: Script, lead: Lead) {
+  for place, id in lead {
+    steps = plan.crews[id.crew].steps
+    for at in 0..=id.step {
+      if steps[at].time == steps[id.step].time { ranks[id.crew][at] = place - lead.size }
+    }
+  }
 }

@@ -38,3 +38,20 @@ grep -qF 'In 20 orders tried, no other step failed.' out
 # A point has no locks just once, at the very end.
 test "$(grep -c ' 0 locks ' out)" = 2000
 test "$(grep -c 'day 15 07:30  0 locks ' out)" = 2000
+
+# Three more crews each borrow one of a hasp's two holes, at different moments of a busy minute.
+awk 'BEGIN {
+  print "point spare holes 2"
+  for (c = 0; c < 3; c++) {
+    print "point own" c " holes 1\ncrew extra" c "\n06:00 shift x" c
+    for (turn = 0; turn < 30; turn++) {
+      point = turn == c * 14 ? "spare" : "own" c
+      print "18:00 x" c " locks " point "\n18:00 x" c " unlocks " point
+    }
+  }
+}' >> script
+
+code=0
+"$PROGRAM" script > out || code=$?
+test "$code" = 1
+grep -qF "can't lock spare: its hasp is full (see --order 3)" out

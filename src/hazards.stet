@@ -1,0 +1,126 @@
+// Works out an order in which a step fails, without trying the orders, which are far too many.
+//
+// Until a step fails, a crew's locks depend only on how far that crew has got, and within a minute
+// each crew can have got anywhere. So if order 1 works, it shows all that a crew can do to a point,
+// and another order can only fail where crews meet at one point, in one of three ways: they use the
+// same permit, they need more holes than it has, or they leave it bare under an open permit.
+import ./clock { Time }
+import ./desk { Event }
+import ./rehearsal { Entry, StepId }
+import ./script { Script }
+import ./site { PermitId }
+
+// Steps of different crews in one minute. Each of those crews in turn goes as far as its step here,
+// before anyone else acts in that minute.
+pub type Lead = List<StepId>
+
+// A line of one point's history.
+data Mark { id: StepId, time: Time, event: Event }
+
+// Counts of the locks on a point and the open permits that cover it, or changes in those.
+data Tally { locks: Int = 0, permits: Int = 0 }
+
+// Where a crew can stop in a minute, which is after a step or before any, and what it has changed
+// at one point by then. `peak` is the change in locks at the step's height, as in mid-handover.
+data Stop { step: StepId? = none, change: Tally = Tally {}, peak: Int = 0 }
+
+// `log` has to be that of order 1. If no step failed there, this returns a lead that makes one
+// fail, or none if every order works. Otherwise its answer is only a guess.
+pub fn find(plan: Script, log: [Entry]) -> Lead? {
+  for at, history in histories(plan, log) {
+    var start = Tally {}
+    for minute in history.chunks_by(mark => mark.time) {
+      crews = minute.chunks_by(mark => mark.id.crew).map(stops_of)
+      lead = permit_clash(minute)
+        else overfill(crews, plan.site.points[at].holes - start.locks)
+        else lay_bare(crews, start)
+      if lead is not none { return lead }
+      for mark in minute { start.count(mark.event) }
+    }
+  }
+
+  none
+}
+
+fn histories(plan: Script, log: [Entry]) -> List<List<Mark>> {
+  var marks = List.filled(plan.site.points.size, List<Mark>())
+  for entry in log {
+    :done(changes) = entry.outcome else continue
+    time = plan.crews[entry.id.crew].steps[entry.id.step].time
+    for change in changes {
+      marks[change.point].push(Mark { id: entry.id, time, event: change.event })
+    }
+  }
+
+  marks
+}
+
+fn Tally.count(edit self, event: Event) {
+  match event {
+    :lock_on(_) => @locks += 1
+    :lock_off(_) => @locks -= 1
+    :opened(_) => @permits += 1
+    :closed(_) => @permits -= 1
+  }
+}
+
+// `marks` are one crew's, in one minute.
+fn stops_of(marks: [Mark]) -> List<Stop> {
+  var stops: List<Stop> = [Stop {}], change = Tally {}
+  for step in marks.chunks_by(mark => mark.id) {
+    var peak = change.locks
+    for mark in step {
+      change.count(mark.event)
+      peak = max(peak, change.locks)
+    }
+
+    stops.push(Stop { step: step[0].id, change, peak })
+  }
+
+  stops
+}
+
+// If two crews use a permit, the second's first use of it fails either straight after the first's,
+// where they both open it or both close it, or else before it.
+fn permit_clash(minute: [Mark]) -> Lead? {
+  var first_uses = Map<PermitId, Mark>()
+  for mark in minute {
+    if mark.event is :opened(permit) | :closed(permit) {
+      first = first_uses.get_or_insert(permit, mark)
+      if first.id.crew != mark.id.crew {
+        return if first.event == mark.event { [first.id, mark.id] } else { [mark.id] }
+      }
+    }
+  }
+
+  none
+}
+
+// The other crews stop where they have the most locks on, and then one goes to its peak. Only one
+// can be at a peak, since nobody acts in the middle of a handover.
+fn overfill(crews: [List<Stop>], free_holes: Int) -> Lead? {
+  fullest = crews.map(stops => highest(stops, stop => stop.change.locks))
+  total = fullest.sum(stop => stop.change.locks)
+  for at, stops in crews {
+    top = highest(stops, stop => stop.peak)
+    if total - fullest[at].change.locks + top.peak > free_holes {
+      return lead_to(fullest[..at] + fullest[at + 1..] + [top])
+    }
+  }
+
+  none
+}
+
+// Each crew stops where it has the fewest locks on, and of those places, the most permits open.
+fn lay_bare(crews: [List<Stop>], start: Tally) -> Lead? {
+  barest = crews.map(stops => highest(stops, stop => (-stop.change.locks, stop.change.permits)))
+  locks = start.locks + barest.sum(stop => stop.change.locks)
+  permits = start.permits + barest.sum(stop => stop.change.permits)
+  if locks == 0 and permits > 0 { lead_to(barest) } else { none }
+}
+
+fn highest<K: Ordered>(stops: [Stop], key: fn(Stop) -> K) -> Stop {
+  stops.max_by(key) else panic("a crew can always stop before its first step")
+}
+
+fn lead_to(stops: [Stop]) -> Lead { stops.filter_map(stop => stop.step) }
