@@ -241,6 +241,15 @@ test "a script that can't be read exits with 2, and isn't rehearsed" with scenar
   })
 }
 
+test "a comment doesn't swallow the lines after it if they end in a bare CR" with scenarios {
+  with_tool(() => {
+    expect run_command("", input: "# Overhaul\n{mistakes}".replace("\n", "\r")) == CommandResult {
+      exit_code: 2,
+      stderr: "lockout: line 1: there's a line break here that isn't LF or CR LF\n",
+    }
+  })
+}
+
 test "a report that can't be written exits with 3" with scenarios {
   with_tool(() => {
     process = start_command("handover")
