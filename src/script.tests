@@ -1,3 +1,5 @@
+import ./drawn
+
 const layout = "point breaker holes 3\npoint valve#2 holes 2\npermit pump covers breaker valve#2\n"
 
 // Returns the actions of a crew that has these lines.
@@ -98,3 +100,24 @@ expect problem_in("day 2")?.message == "a day has to come after a `crew` line"
 
 expect problem_in(['\n', 0xff])
   == InvalidScript { line_number: 2, message: "this line isn't UTF-8" }
+
+// Returns each crew's steps without their line numbers, or none if the script is refused.
+fn steps_in(text: Str) -> List<List<(Time, Action)>>? {
+  script = parse(text) catch _ { return none }
+  script.crews.map(crew => crew.steps.map(step => (step.time, step.action)))
+}
+
+// These are all of the characters at which Unicode says that a line has to break, apart from LF.
+const other_breaks: List<Text> = ["\r", "\u{b}", "\u{c}", "\u{85}", "\u{2028}", "\u{2029}"]
+
+test "however a line ends, the script keeps all of its steps or is refused" (seed: u64) {
+  text = drawn.draw(seed).text
+  lines = text.lines()
+  expected = steps_in(text)
+  for at in 1..lines.size {
+    for line_break in other_breaks {
+      changed = lines[..at].join("\n") + line_break + lines[at..].join("\n")
+      if steps_in(changed) is some(steps) { expect (changed, some(steps)) == (changed, expected) }
+    }
+  }
+}
