@@ -66,7 +66,7 @@ The exit code is 0 if no step failed, 1 if one did, 2 if the script or an option
 | `HH:MM ann locks POINT...` or `unlocks` | ann applies or removes her own lock, at each point in turn. |
 | `HH:MM ann opens PERMIT...` or `closes` | Work under each permit begins or ends. |
 
-A name is one word, with no commas, and its case matters. It has to be declared, or be in a `shift` line, before it's used. A word that starts with `#` begins a comment.
+A name is one word, with no commas, and its case matters. It has to be declared, or be in a `shift` line, before it's used. A word that starts with `#` begins a comment. A script is UTF-8, and its lines end in LF or CR LF.
 
 ## Crews that act in the same minute
 A procedure may work only if one crew happens to go first. So when crews share a minute, the script is rehearsed in 20 orders, and a step that fails in any of them is flagged, with that order's number. Order 1 takes the crews as they're listed, order 2 takes them in reverse, and the rest shuffle their steps together, with every order equally likely. The same script and options always give the same report.

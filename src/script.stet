@@ -1,4 +1,5 @@
 // Reads a script of points, permits and crews. README.md describes the format.
+import unicode
 import ./clock { Day, Time }
 import ./desk { Action }
 import ./site { Holes, PermitId, PointId, Site, Worker }
@@ -33,10 +34,22 @@ pub fn parse(input: [u8]) -> Script {
   for line in input.split('\n') {
     parser.line_number += 1
     text = line.utf8() else fail parser.problem("this line isn't UTF-8")
+    if has_inner_break(text) {
+      fail parser.problem("there's a line break here that isn't LF or CR LF")
+    }
+
     parser.read_line(words_of(text.trim_prefix(byte_order_mark)))
   }
 
   Script { site: parser.site, crews: parser.crews }
+}
+
+// An editor may start a new line at any of these, and a comment would then hide what looks like a
+// step.
+fn has_inner_break(line: Str) -> Bool {
+  unicode.trim(line)
+    .char_list()
+    .any(char => char is '\r' | '\u{b}' | '\u{c}' | '\u{85}' | '\u{2028}' | '\u{2029}')
 }
 
 // A comment begins with a word that starts with #, so that a name such as pump#2 can have one.

@@ -51,6 +51,10 @@ test "reads a file that was saved on Windows" {
   expect parse("\u{feff}point breaker holes 3\r\n\r\ncrew fitters\r\n").crews[0].name == "fitters"
 }
 
+test "a page break between lines is only white space" {
+  expect parse("point breaker holes 3\n\u{c}\n\u{c}crew fitters\n").crews[0].name == "fitters"
+}
+
 const mistakes: List<(Text, Text)> = [
   ("point fan", "expected `point NAME holes NUMBER`"),
   ("point fan holes 0", "expected 1 or more holes, and not 0"),
