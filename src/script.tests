@@ -55,6 +55,11 @@ test "a page break between lines is only white space" {
   expect parse("point breaker holes 3\n\u{c}\n\u{c}crew fitters\n").crews[0].name == "fitters"
 }
 
+test "a no-break space separates words, as it seems to" {
+  expect actions_of("06:00 shift ann\n18:00 shift cy\u{a0}for\u{a0}ann\n23:00 shift ends\u{a0}")
+    == [:arrive("ann"), :arrive("cy"), :hand_over("ann", "cy"), :leave("cy")]
+}
+
 const mistakes: List<(Text, Text)> = [
   ("point fan", "expected `point NAME holes NUMBER`"),
   ("point fan holes 0", "expected 1 or more holes, and not 0"),
