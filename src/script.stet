@@ -54,7 +54,7 @@ fn has_inner_break(line: Str) -> Bool {
 
 // A comment begins with a word that starts with #, so that a name such as pump#2 can have one.
 fn words_of(line: Str) -> List<Str> {
-  var words = line.words().list()
+  var words = unicode.words(line)
   if words.find_where(word => word.starts_with("#")) is some(at) { words.truncate(at) }
   words
 }
