@@ -90,6 +90,7 @@ const mistakes: List<(Text, Text)> = [
   ("07:00 shift cy di", "expected `WORKER` or `WORKER for WORKER`, with commas between them"),
   ("07:00 shift cy for ann, di for ann", "ann is replaced twice"),
   ("07:00 shift cy for ann, ann", "ann is both replaced and on the new shift"),
+  ("07:00 shift bea,#cy for ann", "a name can't start with #, which begins a comment"),
   ("07:00 shift ann, ends", "a worker can't be called `ends`"),
 ]
 
