@@ -131,3 +131,15 @@ test "however a line ends, the script keeps all of its steps or is refused" (see
     }
   }
 }
+
+test "a # before any word comments out the rest of its line, or the script is refused" (seed: u64) {
+  text = drawn.draw(seed).text
+  for at in 1..text.size {
+    if text[at - 1] is not ' ' | '\t' | '\n' | ',' { continue }
+    line_end = at + text[at..].find_or_end('\n')
+    commented = "{text[..at]}#{text[at..]}"
+    if steps_in(commented) is some(steps) {
+      expect (commented, some(steps)) == (commented, steps_in("{text[..at]}{text[line_end..]}"))
+    }
+  }
+}
