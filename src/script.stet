@@ -82,6 +82,10 @@ fn Parser.check_name(self, name: Str) {
   if name.has(',') or name.char_list().any(char => char.is_unsafe_to_print()) {
     fail @problem("a name can't have a comma or a control character in it")
   }
+
+  if name.starts_with("#") {
+    fail @problem("a name can't start with #, which begins a comment")
+  }
 }
 
 fn Parser.add_point(edit self, name: Str, number: Str) {
