@@ -35,6 +35,8 @@ pub type Site {
   pub readonly permits: List<Permit> = [],
   // Each worker comes with the points that they've locked, so a handover needn't search the site.
   pub readonly on_shift: Map<Worker, Set<PointId>> = Map(),
+  // For each point, the positions of the active permits that cover it, so unlocking needn't search.
+  needed_by: List<Set<Size>> = [],
 }
   // A point that an active permit covers never has zero locks.
   claim every permit in @permits {
@@ -74,6 +76,13 @@ pub type Site {
   claim every worker, held in @on_shift {
     every id in held { id < @points.size and @points[id].locks.has(worker) }
   }
+  // Each point's active permits agree with the permits themselves.
+  claim @needed_by.size == @points.size
+  claim every point, positions in @needed_by {
+    every at: Size {
+      positions.has(at) == (at < @permits.size and needs(@permits[at], point))
+    }
+  }
 
 pub fn Site.new() -> Site {
   claim result.points.is_empty() and result.permits.is_empty() and result.on_shift.is_empty()
@@ -88,6 +97,7 @@ pub fn Site.add_point(edit self, name: Str, holes: Holes) -> PointId {
   claim identical(@permits, old @permits)
 
   @points.push(Point { name, holes })
+  @needed_by.push(Set())
   @points.size - 1
 }
 
@@ -216,6 +226,7 @@ pub fn Site.open_permit(edit self, worker: Worker, id: PermitId) fails Refusal {
   if permit.is_active { fail Refusal.already_active }
   unlocked = permit.covers.filter(point => @points[point].locks.is_empty())
   if not unlocked.is_empty() { fail Refusal.not_locked(unlocked) }
+  set_need(edit @needed_by, permit.covers, Int(id), true)
   @permits[id].is_active = true
 }
 
@@ -233,6 +244,7 @@ pub fn Site.close_permit(edit self, worker: Worker, id: PermitId) fails Refusal 
 
   @check_on_shift(worker)
   if not @permits[id].is_active { fail Refusal.not_active }
+  set_need(edit @needed_by, @permits[id].covers, Int(id), false)
   @permits[id].is_active = false
 }
 
@@ -364,9 +376,28 @@ fn in_order(ids: Set<PointId>) -> List<PointId> {
   ids.keys().sorted()
 }
 
+fn set_need(edit needed_by: [Set<Size>], points: [PointId], permit: Size, is_needed: Bool) {
+  claim every at, before in old needed_by {
+    every other: Size {
+      needed_by[at].has(other)
+        == if other == permit and points.has(at) { is_needed } else { before.has(other) }
+    }
+  }
+
+  for done, point in points {
+    invariant every at, before in old needed_by {
+      every other: Size {
+        needed_by[at].has(other)
+          == if other == permit and points[..done].has(at) { is_needed } else { before.has(other) }
+      }
+    }
+
+    if is_needed { needed_by[point].add(permit) } else { needed_by[point].swap_remove(permit) }
+  }
+}
+
 fn Site.active_permit_on(self, point: PointId) -> PermitId? {
-  at = try @permits.find_where(permit => permit.is_active and permit.covers.has(point))
-  PermitId.at(@permits, at)
+  PermitId.at(@permits, try @needed_by[point].keys().min())
 }
 
 fn Site.check_on_shift(self, worker: Worker) {
@@ -406,6 +437,8 @@ spec fn lists_just(ids: [PointId], points: [Point], is_at_fault: fn(Point) -> Bo
     })
     and every at in 1..ids.size { ids[at - 1] < ids[at] }
 }
+
+spec fn needs(permit: Permit, point: Int) -> Bool { permit.is_active and permit.covers.has(point) }
 
 // Says that of the active permits that cover the point, this one was added first.
 spec fn is_first_to_need(site: Site, id: PermitId, point: PointId) -> Bool {
