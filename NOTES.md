@@ -4,6 +4,8 @@
 - **Can a worker hand over on a full hasp?** Here they can't. The replacement's lock has to go on before the worker's comes off, so it needs a free hole, even where other locks would keep the point locked meanwhile.
 - **Whose lock does a permit need?** Here anyone's will do, since the spec only asks that each point is locked. Some plants want a lock from each person who works under the permit.
 - **Does a report have to list every step that could fail?** When crews share a minute, it lists those that fail in the orders that are tried. That's at least one if any can fail, but others may only show once it's mended.
+- **Should a worker who was kept back be sent off again?** Here a worker whose handover or departure is refused stays on shift until a `shift` line names them again, even past `shift ends`, and their later steps aren't flagged for it. That reports the fault once. Each later `shift` line could try to send them off instead.
+- **Should a script with no steps pass?** Here it does, with "No step failed, out of 0." So an empty file, or a pipe whose writer died, gives exit code 0. It could be refused instead.
 
 ## Rules that must always hold
 1. A point that an active permit covers never has zero locks, at any step, even in the middle of a handover.
@@ -28,5 +30,6 @@
 - A replacement who already has a lock on a point doesn't add a second, and needs no free hole there. One worker may replace several.
 - A worker whose handover or departure is refused stays on shift with their locks, and later `shift` lines only affect them if they name them. The replacement comes on shift anyway.
 - A worker belongs to one crew, and hands over only within it, which rule 7's search relies on. No worker can be called `shift`, `for` or `ends`.
+- Names are compared character by character, so two that look alike, such as an accent typed in two ways, are different names. Any Unicode space separates words.
 - Locks that are still on and permits that are still open when the script ends are listed, but aren't failures, since a script may cover only part of a shutdown.
 - A script with a mistake in it isn't rehearsed, and only its first mistake is reported.

@@ -66,7 +66,7 @@ The exit code is 0 if no step failed, 1 if one did, 2 if the script or an option
 | `HH:MM ann locks POINT...` or `unlocks` | ann applies or removes her own lock, at each point in turn. |
 | `HH:MM ann opens PERMIT...` or `closes` | Work under each permit begins or ends. |
 
-A name is one word, with no commas, and its case matters. It has to be declared, or be in a `shift` line, before it's used. A word that starts with `#` begins a comment. A script is UTF-8, and its lines end in LF or CR LF.
+A name is one word, with no commas and no `#` at its start, and its case matters. It has to be declared, or be in a `shift` line, before it's used. A word that starts with `#` begins a comment. A script is UTF-8, and its lines end in LF or CR LF.
 
 ## Crews that act in the same minute
 A procedure may work only if one crew happens to go first. So when crews share a minute, the script is rehearsed in 20 orders, and a step that fails in any of them is flagged, with that order's number. Order 1 takes the crews as they're listed, order 2 takes them in reverse, and the rest shuffle their steps together, with every order equally likely. The same script and options always give the same report.
@@ -100,4 +100,4 @@ Only tested:
 - Reading the script, giving each of its steps to the desk in order of time, the history, putting a refusal into words, and the exit code. Scripts of up to three crews and three points are drawn at random, and the command's whole output is compared with a plain model's (src/model.tests).
 - The search of other orders, on drawn scripts with up to five steps in shared minutes. There 700 tries reach every order, and flag just the steps that fail in one. Each order that a report names is the first to give that failure under `--order`.
 - That a script only passes if it works in every order. Drawn scripts of up to three crews, with busy minutes, are compared with a model that follows all of their orders.
-- Size: two weeks of 200 crews and 2,000 points, which is 62,800 steps, take under 2 seconds for all 20 orders.
+- Size: two weeks of 200 crews and 2,000 points, which is 62,800 steps, take under 3 seconds for all 20 orders. Scripts with 150,000 points, permits or workers, or 50,000 crews, take a few seconds for 3 orders.
