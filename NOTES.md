@@ -1,10 +1,6 @@
 # Notes
 
 ## Open questions
-- **Can a worker hand over on a full hasp?** Here they can't. The replacement's lock has to go on before the worker's comes off, so it needs a free hole, even where other locks would keep the point locked meanwhile.
-- **Whose lock does a permit need?** Here anyone's will do, since the spec only asks that each point is locked. Some plants want a lock from each person who works under the permit.
-- **Does a report have to list every step that could fail?** When crews share a minute, it lists those that fail in the orders that are tried. That's at least one if any can fail, but others may only show once it's mended.
-- **Should a worker who was kept back be sent off again?** Here a worker whose handover or departure is refused stays on shift until a `shift` line names them again, even past `shift ends`, and their later steps aren't flagged for it. That reports the fault once. Each later `shift` line could try to send them off instead.
 - **Should a script with no steps pass?** Here it does, with "No step failed, out of 0." So an empty file, or a pipe whose writer died, gives exit code 0. It could be refused instead.
 
 ## Rules that must always hold
@@ -25,10 +21,13 @@
   - Handing over: the replacement isn't on shift or is the same worker, or a hasp that needs the replacement's lock is full.
 - Where several of those reasons apply, the first is given, and in a handover the outgoing worker's absence comes before the replacement's. A reason lists every point at fault, in the permit's order for an opening and otherwise as they're declared. If several open permits need a last lock, it names the one that's declared first.
 - A failed lock or unlock is shown in its point's history. Any other failure is shown in the histories of the points that its reason lists.
+- Anyone's lock on a point lets a permit open and stay open. It needn't belong to a worker who uses the permit.
 - Any worker on shift may open or close any permit, and a closed permit can be opened again.
 - At a change of shift the newcomers arrive and then the handovers are made, one at a time as they're written. Then the rest leave, in the order of the `shift` line before. Other crews may act between those steps.
+- A handover on a full hasp is refused, even where other locks would keep the point locked, since the replacement's lock goes on first.
 - A replacement who already has a lock on a point doesn't add a second, and needs no free hole there. One worker may replace several.
-- A worker whose handover or departure is refused stays on shift with their locks, and later `shift` lines only affect them if they name them. The replacement comes on shift anyway.
+- A worker whose handover or departure is refused stays on shift with their locks, even past `shift ends`, until a `shift` line names them again. Their later steps aren't flagged for it, so the fault is reported once. The replacement comes on shift anyway.
+- A failing script's report needn't list every step that could fail in some order. One is enough.
 - A worker belongs to one crew, and hands over only within it, which rule 7's search relies on. No worker can be called `shift`, `for` or `ends`.
 - Names are compared character by character, so two that look alike, such as an accent typed in two ways, are different names. Any Unicode space separates words.
 - Locks that are still on and permits that are still open when the script ends are listed, but aren't failures, since a script may cover only part of a shutdown.
