@@ -61,10 +61,12 @@ The exit code is 0 if no step failed, 1 if one did, 2 if the script or an option
 | `permit NAME covers POINT...` | A work permit, which starts closed. |
 | `crew NAME` | The steps below are this crew's, in order of time. One crew spans all of its shifts. |
 | `day N` | The crew's next steps are on this day. Each crew starts on day 1. |
-| `HH:MM shift ann, cy for bo` | Names everyone on the crew's new shift. Here ann comes on or stays on, and bo hands over to cy. Anyone else goes off shift. |
-| `HH:MM shift ends` | The whole crew goes off shift. |
+| `HH:MM shift ann, cy for bo` | Names everyone on the crew's new shift. Here ann comes on or stays on, and bo hands over to cy. Anyone else goes off shift, except a worker who was kept back (see below). |
+| `HH:MM shift ends` | The whole crew goes off shift, except a worker who was kept back. |
 | `HH:MM ann locks POINT...` or `unlocks` | ann applies or removes her own lock, at each point in turn. |
 | `HH:MM ann opens PERMIT...` or `closes` | Work under each permit begins or ends. |
+
+A worker whose handover or departure was refused is kept back. They stay on shift until a `shift` line names them again, so that the fault is reported once. That line can hand them over, or put them on the new shift, which they then leave like anyone else.
 
 A name is one word, with no commas and no `#` at its start, and its case matters. It has to be declared, or be in a `shift` line, before it's used. A word that starts with `#` begins a comment. A script is UTF-8, and its lines end in LF or CR LF.
 

@@ -150,6 +150,49 @@ test "a step that fails only in another order is flagged, and that order can be 
   })
 }
 
+// bo's lock would keep the breaker locked, but there's no hole for cy's. So ann is kept back.
+const kept_back = """
+  point breaker holes 2
+  crew fitters
+    06:00 shift ann, bo
+    06:10 ann locks breaker
+    06:15 bo locks breaker
+    18:00 shift bo, cy for ann
+    22:00 bo unlocks breaker
+    23:00 shift ends
+  """
+
+test "a worker whose handover is refused stays past the shift's end, and is reported once"
+    with scenarios {
+  stdout = """
+    breaker (2 holes)
+      day 1 06:10  1 lock   ann locks
+      day 1 06:15  2 locks  bo locks
+      day 1 18:00  FAILED   ann can't hand over to cy (line 6)
+      day 1 22:00  1 lock   bo unlocks
+      day 1 23:30  0 locks  ann unlocks
+
+    1 of 10 steps would have failed:
+      line 6, day 1 18:00, crew fitters: ann can't hand over to cy: there's no free hole on breaker
+
+    """
+  with_tool(() => {
+    expect run_command("", input: "{kept_back}\n  23:30 ann unlocks breaker\n")
+      == CommandResult { exit_code: 1, stdout }
+  })
+}
+
+test "a worker who was kept back can go once a shift line names them again" {
+  (lines, on_shift): (Str, List<Text>) = each(
+    ("23:30 ann unlocks breaker\n23:40 shift di", ["ann", "di"]),
+    ("23:30 shift di for ann", ["di"]),
+    ("23:30 shift ann\n23:40 ann unlocks breaker\n23:50 shift di", ["di"]),
+  )
+  run = rehearsal.rehearse(script.parse("{kept_back}\n{lines}"))
+  expect run.failures().size == 1
+  expect run.site.on_shift.keys().sorted() == on_shift
+}
+
 // The fitters borrow the breaker's only hole early in their minute, and the riggers late in theirs.
 // Few orders bring those together.
 const rare_race = """
