@@ -1,5 +1,5 @@
 // These tests run the real main on a simulated machine.
-import server/scenarios { CommandResult, run_command, start_command }
+import server/scenarios { CommandResult, run_command, start_command, write_file }
 import ./drawn
 import ./model
 
@@ -282,6 +282,38 @@ test "a script that can't be read exits with 2, and isn't rehearsed" with scenar
       stderr: "lockout: line 13: no point called fuse is declared above\n",
     }
   })
+}
+
+test "a script with no steps is refused, whatever the options" with scenarios {
+  input = each(
+    "",
+    "# Spring shutdown\n\n# 06:00 shift ann\n",
+    "point breaker holes 3\npermit pump covers breaker\ncrew fitters\n  day 2\n",
+    "point breaker holes 3\ncrew fitters\n  06:00 shift ends\n",
+  )
+  refused = CommandResult { exit_code: 2, stderr: "lockout: the script has no steps\n" }
+  with_tool(() => {
+    write_file("plan.txt", input)
+    for arguments in ["", "plan.txt", "--order 2 --tries 1", "--order 3"] {
+      expect run_command(arguments, input) == refused
+    }
+  })
+}
+
+test "a script with no steps has any other mistake reported first" with scenarios {
+  with_tool(() => {
+    expect run_command("", input: "point breaker holes 3\npermit pump covers valve\n")
+      == CommandResult {
+        exit_code: 2,
+        stderr: "lockout: line 2: no point called valve is declared above\n",
+      }
+  })
+}
+
+test "one step is enough, even among crews that have none" with scenarios {
+  input = "point breaker holes 3\ncrew riggers\ncrew fitters\n  06:00 shift ann\ncrew painters\n"
+  stdout = "breaker (3 holes)\n  Never locked.\n\nNo step failed, out of 1.\n"
+  with_tool(() => { expect run_command("", input) == CommandResult { stdout } })
 }
 
 test "a comment doesn't swallow the lines after it if they end in a bare CR" with scenarios {
