@@ -28,6 +28,18 @@ const exit_output_lost: u8 = 3
 claim never uses Plant except [desk.perform, Plant.snapshot]
 
 fn main() -> u8 {
+  // Exit code 0 comes with a report, unless the command line only asked for help.
+  claim if result == 0 { report.describe returned _ or cli.read<Options> failed _ }
+
+  // That report has at least one step, all of them were done, and the search found no failure.
+  claim every report.describe(_, run, search) returned _ {
+    if result == 0 {
+      run.log.size >= 1
+        and run.log.all(entry => entry.outcome is :done(_))
+        and if search is some(tried) { tried.races.size == 0 }
+    }
+  }
+
   options = cli.read<Options>("lockout") catch e { return cli.report(e) }
   input = io.reader_or_stdin(options.file?.path()).read_all() catch e {
     return report_error(exit_bad_script, "{e}")

@@ -222,8 +222,9 @@ test "a procedure that fails only in a rare order is flagged" with scenarios {
 
 // The script is in both sides so that a failure shows it.
 fn expect_output(script_text: Str, arguments: Str, expected: model.Output) {
+  model.Output { stdout, stderr, exit_code } = expected
   expect (script_text, run_command(arguments, input: script_text))
-    == (script_text, CommandResult { exit_code: expected.exit_code, stdout: expected.stdout })
+    == (script_text, CommandResult { exit_code, stdout, stderr })
 }
 
 test "a drawn script gets the model's report and exit code" (seed: u64) with scenarios {
@@ -235,6 +236,20 @@ test "a drawn script gets the model's report and exit code" (seed: u64) with sce
         expected = procedure.output(runs[order - 1], runs[..tries])
         expect_output(text, "--order {order} --tries {tries}", expected)
       }
+    }
+  })
+}
+
+test "a drawn script that's cut off after any line is judged by the steps that are left" (seed: u64)
+    with scenarios {
+  drawn.Drawn { text, procedure } = drawn.draw_race(seed)
+  lines = text.lines()
+  with_tool(() => {
+    for kept in 0..lines.size {
+      crews = procedure.crews.map(steps => steps.filter(step => step.line_number <= kept))
+      left = model.Procedure { ..procedure, crews }
+      runs = left.fixed_orders().map(order => left.run(order))
+      expect_output(lines[..kept].join("\n"), "--tries 2", left.output(runs[0], runs))
     }
   })
 }

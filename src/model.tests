@@ -291,10 +291,14 @@ fn World.history(self, point: Point, rows: [(Text, Row)]) -> Text {
   text + "\n"
 }
 
-pub data Output { stdout: Text, exit_code: u8 }
+pub data Output { stdout: Text = "", stderr: Text = "", exit_code: u8 }
 
 // What the command gives when it shows one run, and `tried` has the runs of orders 1 to N.
 pub fn Procedure.output(self, shown: Run, tried: [Run]) -> Output {
+  if @step_ids().is_empty() {
+    return Output { stderr: "lockout: the script has no steps\n", exit_code: 2 }
+  }
+
   var flagged = Set.of(shown.failures.keys()), others = List<Text>()
   for at, run in tried {
     for id, failure in run.failures {

@@ -25,6 +25,8 @@ pub data Rehearsal { log: List<Entry>, site: Site }
 
 // Returns the steps that were refused, in order.
 pub fn Rehearsal.failures(self) -> Map<StepId, Refusal> {
+  claim result.is_empty() == @log.all(entry => entry.outcome is :done(_))
+
   var failures = Map<StepId, Refusal>()
   for entry in @log {
     if entry.outcome is :refused(refusal) { failures[entry.id] = refusal }
