@@ -1,7 +1,7 @@
 # Notes
 
 ## Open questions
-- **Should a script with no steps pass?** Here it does, with "No step failed, out of 0." So an empty file, or a pipe whose writer died, gives exit code 0. It could be refused instead.
+None.
 
 ## Rules that must always hold
 1. A point that an active permit covers never has zero locks, at any step, even in the middle of a handover.
@@ -11,6 +11,7 @@
 5. Nobody goes off shift while a lock of theirs is still on.
 6. A step that would break one of these rules changes nothing and is flagged. A step that's in order is never flagged.
 7. A script only passes if no step fails in any order of the steps that crews take in the same minute, unless `--tries` is below 3.
+8. Exit code 0 from a rehearsal means that at least one step was rehearsed and that none failed.
 
 ## Other rules
 - Coming on shift is never refused. Any other step is refused if its worker isn't on shift, or in these cases:
@@ -31,4 +32,4 @@
 - A worker belongs to one crew, and hands over only within it, which rule 7's search relies on. No worker can be called `shift`, `for` or `ends`.
 - Names are compared character by character, so two that look alike, such as an accent typed in two ways, are different names. Any Unicode space separates words.
 - Locks that are still on and permits that are still open when the script ends are listed, but aren't failures, since a script may cover only part of a shutdown.
-- A script with a mistake in it isn't rehearsed, and only its first mistake is reported.
+- A script with a mistake in it isn't rehearsed, and only its first mistake is reported. That it has no steps is only reported if it has no other mistake.

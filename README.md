@@ -54,6 +54,10 @@ A step that fails changes nothing, and its crew carries on. So mend the first fa
 
 The exit code is 0 if no step failed, 1 if one did, 2 if the script or an option is wrong, and 3 if the report couldn't be written. With no file name, it reads standard input.
 
+A script with no steps, such as an empty file, is wrong: it gets no report, and exit code 2. Steps are what the report counts. Blank lines, comments, and `point`, `permit`, `crew` and `day` lines give none, and nor does `shift ends` in a crew that has nobody on shift. One step in any crew is enough, even if it's only a worker coming on shift.
+
+A script that was cut off after some of its steps can't be told from one that covers part of a shutdown, so it's still rehearsed, and may pass.
+
 ## Scripts
 | Line | Meaning |
 |-|-|
@@ -95,11 +99,14 @@ Proved of each step on the site:
 Proved of the desk, which is the only code that changes the site during a rehearsal:
 - It passes each step that it's given to the site just once, with the same workers, point or permit, and refuses it if and only if the site does.
 
-The proofs stop at the desk. They also don't rule out a panic, as from a point or a permit that the site doesn't have. Reading the script refuses those, which is only tested.
+Proved of the exit code:
+- A rehearsal only gets exit code 0 if it recorded at least one step, none of its steps is recorded as refused, and the search of other orders reported no failure.
+
+The proofs don't cover how a script's steps reach the desk, how its answers are recorded, or the search. They also don't rule out a panic, as from a point or a permit that the site doesn't have. Reading the script refuses those, which is only tested.
 
 Only tested:
 - That crews who act at once get the answers and counts of locks of some sequential order of their steps, and never see a handover half done.
-- Reading the script, giving each of its steps to the desk in order of time, the history, putting a refusal into words, and the exit code. Scripts of up to three crews and three points are drawn at random, and the command's whole output is compared with a plain model's (src/model.tests).
+- Reading the script, giving each of its steps to the desk in order of time, the history, putting a refusal into words, that a sound script passes, and the other exit codes. Scripts of up to three crews and three points are drawn at random, some of them cut off after each line in turn, and the command's whole output is compared with a plain model's (src/model.tests).
 - The search of other orders, on drawn scripts with up to five steps in shared minutes. There 700 tries reach every order, and flag just the steps that fail in one. Each order that a report names is the first to give that failure under `--order`.
 - That a script only passes if it works in every order. Drawn scripts of up to three crews, with busy minutes, are compared with a model that follows all of their orders.
 - Size: two weeks of 200 crews and 2,000 points, which is 62,800 steps, take under 3 seconds for all 20 orders. Scripts with 150,000 points, permits or workers, or 50,000 crews, take a few seconds for 3 orders.

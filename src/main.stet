@@ -50,6 +50,10 @@ fn main() -> u8 {
   }
 
   run = rehearsal.rehearse(plan, options.order)
+  if run.log.is_empty() {
+    return report_error(exit_bad_script, "the script has no steps")
+  }
+
   search = races.search(plan, run, options.tries)
   io.write_stdout(report.describe(plan, run, search)) catch e {
     return report_error(exit_output_lost, "the report is incomplete: {e}")
