@@ -6,30 +6,33 @@ None.
 ## Rules that must always hold
 1. A point that an active permit covers never has zero locks, at any step, even in the middle of a handover.
 2. Nobody takes off a lock that carries someone else's tag.
-3. A handover moves all of the outgoing worker's locks to the replacement, or none of them.
+3. A handover moves all of the outgoing worker's locks and permits to the replacement, or none of them.
 4. No hasp holds more locks than it has holes.
 5. Nobody goes off shift while a lock of theirs is still on.
 6. A step that would break one of these rules changes nothing and is flagged. A step that's in order is never flagged.
 7. A script only passes if no step fails in any order of the steps that crews take in the same minute, unless `--tries` is below 3.
 8. Exit code 0 from a rehearsal means that at least one step was rehearsed and that none failed.
+9. Whoever is signed on to a permit has their own lock on every point that it covers, and it's open, at every step, even in the middle of a handover.
 
 ## Other rules
 - Coming on shift is never refused. Any other step is refused if its worker isn't on shift, or in these cases:
   - Locking: the hasp is full, or the worker already has a lock on it.
-  - Unlocking: the worker has no lock there, or it's the last one and an open permit covers the point.
-  - Opening a permit: it's already open, or one of its points has no lock. Closing one: it isn't open.
-  - Going off shift: the worker still has a lock on.
+  - Unlocking: the worker has no lock there, they're signed on to a permit that covers the point, or it's the last lock and an open permit covers the point.
+  - Opening a permit: it's already open, or one of its points has no lock. Closing one: it isn't open, or anyone is signed on to it, even the closer.
+  - Signing on: the permit isn't open, the worker is already signed on to it, or one of its points has no lock of theirs. Signing off: they aren't signed on.
+  - Going off shift: the worker still has a lock on, as anyone who is signed on does.
   - Handing over: the replacement isn't on shift or is the same worker, or a hasp that needs the replacement's lock is full.
-- Where several of those reasons apply, the first is given, and in a handover the outgoing worker's absence comes before the replacement's. A reason lists every point at fault, in the permit's order for an opening and otherwise as they're declared. If several open permits need a last lock, it names the one that's declared first.
+- Where several of those reasons apply, the first is given, and in a handover the outgoing worker's absence comes before the replacement's. A reason lists every point at fault, in the permit's order for an opening or a sign-on and otherwise as they're declared. If several permits stop an unlocking, it names the one that's declared first. A refused closing lists everyone who is signed on, sorted as in "Still locked by".
 - A failed lock or unlock is shown in its point's history. Any other failure is shown in the histories of the points that its reason lists.
-- Anyone's lock on a point lets a permit open and stay open. It needn't belong to a worker who uses the permit.
-- Any worker on shift may open or close any permit, and a closed permit can be opened again.
+- A permit's sheet shows every failed attempt to open, close, sign on to or sign off it, and no other failure, so not a refused handover or unlocking. Signing that works adds nothing to a point's history.
+- Anyone's lock on a point lets a permit open and stay open. It needn't belong to the worker who opens it. Opening a permit signs nobody on, and an open permit may have nobody on it.
+- Any worker on shift may open, close or sign on to any permit, whatever their crew, and a closed permit can be opened again.
 - At a change of shift the newcomers arrive and then the handovers are made, one at a time as they're written. Then the rest leave, in the order of the `shift` line before. Other crews may act between those steps.
 - A handover on a full hasp is refused, even where other locks would keep the point locked, since the replacement's lock goes on first.
-- A replacement who already has a lock on a point doesn't add a second, and needs no free hole there. One worker may replace several.
-- A worker whose handover or departure is refused stays on shift with their locks, even past `shift ends`, until a `shift` line names them again. Their later steps aren't flagged for it, so the fault is reported once. The replacement comes on shift anyway.
+- A replacement who already has a lock on a point doesn't add a second, and needs no free hole there. One who is already on a permit doesn't sign on again. One worker may replace several.
+- A worker whose handover or departure is refused stays on shift with their locks and permits, even past `shift ends`, until a `shift` line names them again. Their later steps aren't flagged for it, so the fault is reported once. The replacement comes on shift anyway.
 - A failing script's report needn't list every step that could fail in some order. One is enough.
 - A worker belongs to one crew, and hands over only within it, which rule 7's search relies on. No worker can be called `shift`, `for` or `ends`.
 - Names are compared character by character, so two that look alike, such as an accent typed in two ways, are different names. Any Unicode space separates words.
-- Locks that are still on and permits that are still open when the script ends are listed, but aren't failures, since a script may cover only part of a shutdown.
+- Locks that are still on, permits that are still open and workers who are still signed on when the script ends are listed, but aren't failures, since a script may cover only part of a shutdown.
 - A script with a mistake in it isn't rehearsed, and only its first mistake is reported. That it has no steps is only reported if it has no other mistake.
