@@ -121,11 +121,16 @@ fn reason_text(layout: Site, refusal: Refusal) -> Text {
     :no_hole_for_replacement(points) => "there's no free hole on {names_of(layout, points)}"
     :own_replacement => "nobody can replace themselves"
     :no_own_lock(_) => "no lock on it carries their tag"
+    :signed_on_to(permit) => "they're signed on to {layout.permits[permit].name}"
     :last_lock(_, permit) => "it's the last lock, and permit {layout.permits[permit].name} is open"
     :locks_left(points) => "they still have a lock on {names_of(layout, points)}"
     :not_locked(points) => "there's no lock on {names_of(layout, points)}"
     :already_active => "it's already open"
     :not_active => "it isn't open"
+    :in_use(workers) => "it's still in use by {workers.join(", ")}"
+    :already_signed_on => "they're already signed on"
+    :no_own_locks(points) => "they have no lock on {names_of(layout, points)}"
+    :not_signed_on => "they aren't signed on"
   }
 }
 

@@ -9,7 +9,17 @@ pub type PermitId = index of Site.permits
 
 // `locks` has the tag of each lock on the point's hasp.
 pub data Point { name: Text, holes: Holes, locks: Set<Worker> = Set() }
-pub data Permit { name: Text, covers: List<PointId>, is_active: Bool = false }
+
+// `workers` has everyone who is signed on to the permit.
+pub data Permit {
+  name: Text,
+  covers: List<PointId>,
+  is_active: Bool = false,
+  workers: Set<Worker> = Set(),
+}
+
+// The points that a worker has locked, and the positions of the permits that they're signed on to.
+pub data Holdings { points: Set<PointId> = Set(), permits: Set<Size> = Set() }
 
 pub data LockCount { point: PointId, count: Size }
 
@@ -24,17 +34,22 @@ pub type Refusal =
   | own_replacement
   | no_hole_for_replacement(List<PointId>)
   | no_own_lock(PointId)
+  | signed_on_to(PermitId)
   | last_lock(PointId, PermitId)
   | locks_left(List<PointId>)
   | already_active
   | not_locked(List<PointId>)
   | not_active
+  | in_use(List<Worker>)
+  | already_signed_on
+  | no_own_locks(List<PointId>)
+  | not_signed_on
 
 pub type Site {
   pub readonly points: List<Point> = [],
   pub readonly permits: List<Permit> = [],
-  // Each worker comes with the points that they've locked, so a handover needn't search the site.
-  pub readonly on_shift: Map<Worker, Set<PointId>> = Map(),
+  // Each worker comes with what they hold, so a handover needn't search the site.
+  pub readonly on_shift: Map<Worker, Holdings> = Map(),
   // For each point, the positions of the active permits that cover it, so unlocking needn't search.
   needed_by: List<Set<Size>> = [],
 }
@@ -44,6 +59,15 @@ pub type Site {
       every id in permit.covers { id < @points.size and @points[id].locks.size > 0 }
     }
   }
+  // Whoever is signed on to a permit has their own lock on every point of it, and it's open.
+  claim every permit in @permits {
+    every worker in permit.workers {
+      permit.is_active
+        and every id in permit.covers { id < @points.size and @points[id].locks.has(worker) }
+    }
+  }
+  // Every permit covers a point, so nobody can be signed on without a lock.
+  claim every permit in @permits { permit.covers.size > 0 }
   // No hasp holds more locks than it has holes.
   claim every point in @points { point.locks.size <= point.holes }
   // Nobody has gone off shift and left a lock on.
@@ -59,22 +83,34 @@ pub type Site {
     @permits.size >= (old @permits).size
       and every id: PermitId, before in (old self).permits { @permits[id].covers == before.covers }
   }
-  // A method that isn't listed here, even a new one, leaves the locks, open permits or shift alone.
+  // A method that isn't listed here, even a new one, leaves that part of the site alone.
   claim every pub method except [lock, unlock, hand_over] {
     every at, before in old @points { identical(@points[at].locks, before.locks) }
   }
   claim every pub method except [open_permit, close_permit] {
     every id: PermitId, before in (old self).permits { @permits[id].is_active == before.is_active }
   }
+  claim every pub method except [sign_on, sign_off] {
+    every id: PermitId, before in (old self).permits {
+      identical(@permits[id].workers, before.workers)
+    }
+  }
   claim every pub method except [arrive, leave, hand_over] {
     every worker: Worker { @on_shift.has(worker) == (old @on_shift).has(worker) }
   }
   // Each worker's points agree with the tags on the hasps.
   claim every at, point in @points {
-    every tag in point.locks { @on_shift[tag].has(at) }
+    every tag in point.locks { @on_shift[tag].points.has(at) }
   }
   claim every worker, held in @on_shift {
-    every id in held { id < @points.size and @points[id].locks.has(worker) }
+    every id in held.points { id < @points.size and @points[id].locks.has(worker) }
+  }
+  // Each worker's permits agree with the names on the permits.
+  claim every at, permit in @permits {
+    every worker in permit.workers { @on_shift.has(worker) and @on_shift[worker].permits.has(at) }
+  }
+  claim every worker, held in @on_shift {
+    every at in held.permits { at < @permits.size and @permits[at].workers.has(worker) }
   }
   // Each point's active permits agree with the permits themselves.
   claim @needed_by.size == @points.size
@@ -102,9 +138,10 @@ pub fn Site.add_point(edit self, name: Str, holes: Holes) -> PointId {
 }
 
 pub fn Site.add_permit(edit self, name: Str, take covers: List<PointId>) -> PermitId {
+  require not covers.is_empty()
   claim Int(result) == (old @permits).size and @permits.size == Int(result) + 1
   claim @permits[result].name == name and @permits[result].covers == old covers
-  claim not @permits[result].is_active
+  claim not @permits[result].is_active and @permits[result].workers.is_empty()
   claim identical(@points, old @points)
 
   @permits.push(Permit { name, covers })
@@ -125,7 +162,7 @@ pub fn Site.arrive(edit self, worker: Worker) {
   claim identical(@points, old @points)
   claim identical(@permits, old @permits)
 
-  if not @on_shift.has(worker) { @on_shift[worker] = Set() }
+  if not @on_shift.has(worker) { @on_shift[worker] = Holdings {} }
 }
 
 pub fn Site.leave(edit self, worker: Worker) fails Refusal {
@@ -143,7 +180,7 @@ pub fn Site.leave(edit self, worker: Worker) fails Refusal {
   claim identical(@permits, old @permits)
 
   @check_on_shift(worker)
-  held = @on_shift[worker]
+  held = @on_shift[worker].points
   if not held.is_empty() { fail Refusal.locks_left(in_order(held)) }
   @on_shift.swap_remove(worker)
 }
@@ -171,18 +208,21 @@ pub fn Site.lock(edit self, worker: Worker, id: PointId) fails Refusal {
   if point.locks.has(worker) { fail Refusal.already_locked(id) }
   if point.is_full() { fail Refusal.hasp_full(id) }
   @points[id].locks.add(worker)
-  @on_shift[worker].add(id)
+  @on_shift[worker].points.add(id)
 }
 
 pub fn Site.unlock(edit self, worker: Worker, id: PointId) fails Refusal {
   spec before = (old self).points[id]
   spec is_needed = any permit in old @permits { permit.is_active and permit.covers.has(id) }
   spec is_own = (old @on_shift).has(worker) and before.locks.has(worker)
-  claim succeeds == (is_own and not (is_needed and before.locks.size == 1))
+  spec is_working = any permit in old @permits { works_at(permit, worker, id) }
+  claim succeeds == (is_own and not is_working and not (is_needed and before.locks.size == 1))
   claim if not (old @on_shift).has(worker) {
     fails :off_shift(worker)
   } else if not before.locks.has(worker) {
     fails :no_own_lock(id)
+  } else if is_working {
+    fails :signed_on_to(permit) and is_first_worked_at(old self, permit, worker, id)
   } else if fails {
     fails :last_lock(id, permit) and is_first_to_need(old self, permit, id)
   }
@@ -196,12 +236,13 @@ pub fn Site.unlock(edit self, worker: Worker, id: PointId) fails Refusal {
   @check_on_shift(worker)
   point = @points[id]
   if not point.locks.has(worker) { fail Refusal.no_own_lock(id) }
+  if @signed_permit_on(id, worker) is some(permit) { fail Refusal.signed_on_to(permit) }
   if point.locks.size == 1 and @active_permit_on(id) is some(permit) {
     fail Refusal.last_lock(id, permit)
   }
 
   @points[id].locks.swap_remove(worker)
-  @on_shift[worker].swap_remove(id)
+  @on_shift[worker].points.swap_remove(id)
 }
 
 pub fn Site.open_permit(edit self, worker: Worker, id: PermitId) fails Refusal {
@@ -231,11 +272,14 @@ pub fn Site.open_permit(edit self, worker: Worker, id: PermitId) fails Refusal {
 }
 
 pub fn Site.close_permit(edit self, worker: Worker, id: PermitId) fails Refusal {
-  claim succeeds == ((old @on_shift).has(worker) and (old self).permits[id].is_active)
+  spec before = (old self).permits[id]
+  claim succeeds == ((old @on_shift).has(worker) and before.is_active and before.workers.is_empty())
   claim if not (old @on_shift).has(worker) {
     fails :off_shift(worker)
-  } else if fails {
+  } else if not before.is_active {
     fails :not_active
+  } else if fails {
+    fails :in_use(names) and names == before.workers.keys().sorted()
   }
 
   claim if fails { identical(self, old self) } else { not @permits[id].is_active }
@@ -243,9 +287,67 @@ pub fn Site.close_permit(edit self, worker: Worker, id: PermitId) fails Refusal 
   claim identical(@points, old @points)
 
   @check_on_shift(worker)
-  if not @permits[id].is_active { fail Refusal.not_active }
-  set_need(edit @needed_by, @permits[id].covers, Int(id), false)
+  permit = @permits[id]
+  if not permit.is_active { fail Refusal.not_active }
+  if not permit.workers.is_empty() { fail Refusal.in_use(permit.workers.keys().sorted()) }
+  set_need(edit @needed_by, permit.covers, Int(id), false)
   @permits[id].is_active = false
+}
+
+pub fn Site.sign_on(edit self, worker: Worker, id: PermitId) fails Refusal {
+  spec before = (old self).permits[id]
+  spec has_locks = every point in before.covers { (old self).points[point].locks.has(worker) }
+  claim succeeds
+    == ((old @on_shift).has(worker)
+      and before.is_active
+      and not before.workers.has(worker)
+      and has_locks)
+  claim if not (old @on_shift).has(worker) {
+    fails :off_shift(worker)
+  } else if not before.is_active {
+    fails :not_active
+  } else if before.workers.has(worker) {
+    fails :already_signed_on
+  } else if fails {
+    fails :no_own_locks(ids)
+      and ids == before.covers.filter(point => not (old self).points[point].locks.has(worker))
+  }
+
+  claim if fails { identical(self, old self) } else { @permits[id].workers.has(worker) }
+  claim same_workers_but_one(before, @permits[id], worker)
+  claim same_permits_but_one(old self, self, id)
+  claim identical(@points, old @points)
+
+  @check_on_shift(worker)
+  permit = @permits[id]
+  if not permit.is_active { fail Refusal.not_active }
+  if permit.workers.has(worker) { fail Refusal.already_signed_on }
+  lacking = permit.covers.filter(point => not @points[point].locks.has(worker))
+  if not lacking.is_empty() { fail Refusal.no_own_locks(lacking) }
+  @permits[id].workers.add(worker)
+  @on_shift[worker].permits.add(Int(id))
+}
+
+pub fn Site.sign_off(edit self, worker: Worker, id: PermitId) fails Refusal {
+  spec before = (old self).permits[id]
+  claim succeeds == ((old @on_shift).has(worker) and before.workers.has(worker))
+  claim if not (old @on_shift).has(worker) {
+    fails :off_shift(worker)
+  } else if fails {
+    fails :not_signed_on
+  }
+
+  claim if fails { identical(self, old self) } else { not @permits[id].workers.has(worker) }
+
+  // Nobody else is signed off.
+  claim same_workers_but_one(before, @permits[id], worker)
+  claim same_permits_but_one(old self, self, id)
+  claim identical(@points, old @points)
+
+  @check_on_shift(worker)
+  if not @permits[id].workers.has(worker) { fail Refusal.not_signed_on }
+  @permits[id].workers.swap_remove(worker)
+  @on_shift[worker].permits.swap_remove(Int(id))
 }
 
 // The replacement's locks go on, and then the outgoing worker's come off and that worker goes off
@@ -299,7 +401,7 @@ fn Site.begin_handover(edit self, outgoing: Worker, replacement: Worker) -> List
   @check_on_shift(outgoing)
   @check_on_shift(replacement)
   if outgoing == replacement { fail Refusal.own_replacement }
-  joined = @on_shift[outgoing].difference(@on_shift[replacement])
+  joined = @on_shift[outgoing].points.difference(@on_shift[replacement].points)
   full = joined.filter(id => @points[id].is_full())
   prove every at, point in @points { full.has(at) == lacks_hole(point, outgoing, replacement) }
   if not full.is_empty() { fail Refusal.no_hole_for_replacement(in_order(full)) }
@@ -319,11 +421,11 @@ fn Site.begin_handover(edit self, outgoing: Worker, replacement: Worker) -> List
     @points[id].locks.add(replacement)
   }
 
-  @on_shift[replacement].add_all(joined)
+  @on_shift[replacement].points.add_all(joined)
 
   // Without this step, the proof that workers' points still agree with the hasps can get stuck.
   prove every at, point in @points {
-    every tag in point.locks { @on_shift[tag].has(at) }
+    every tag in point.locks { @on_shift[tag].points.has(at) }
   } by {
     prove has_joined((old @points)[at], point, outgoing, replacement)
   }
@@ -336,7 +438,7 @@ fn Site.begin_handover(edit self, outgoing: Worker, replacement: Worker) -> List
 fn Site.finish_handover(edit self, outgoing: Worker, replacement: Worker) -> List<PointId> {
   require outgoing != replacement
   require @on_shift.has(outgoing) and @on_shift.has(replacement)
-  require @on_shift[replacement].has_all(@on_shift[outgoing])
+  require @on_shift[replacement].points.has_all(@on_shift[outgoing].points)
 
   // No lock comes off until the replacement has one beside it.
   proved require every point in @points {
@@ -349,7 +451,7 @@ fn Site.finish_handover(edit self, outgoing: Worker, replacement: Worker) -> Lis
   claim same_shift_but_one(old self, self, outgoing)
   claim identical(@permits, old @permits)
 
-  held = copy @on_shift[outgoing]
+  held = copy @on_shift[outgoing].points
   for id in held {
     invariant @points.size == (old @points).size
     invariant every at, before in old @points {
@@ -400,6 +502,21 @@ fn Site.active_permit_on(self, point: PointId) -> PermitId? {
   PermitId.at(@permits, try @needed_by[point].keys().min())
 }
 
+// Returns the first permit that covers the point and that the worker is signed on to.
+fn Site.signed_permit_on(self, point: PointId, worker: Worker) -> PermitId? {
+  signed = @on_shift[worker].permits
+  needing = @needed_by[point]
+
+  // Either set may be huge, so this goes through the smaller.
+  both = if signed.size < needing.size {
+    signed.filter(at => needing.has(at))
+  } else {
+    needing.filter(at => signed.has(at))
+  }
+
+  PermitId.at(@permits, try both.keys().min())
+}
+
 fn Site.check_on_shift(self, worker: Worker) {
   if not @on_shift.has(worker) { fail Refusal.off_shift(worker) }
 }
@@ -429,6 +546,13 @@ spec fn same_permits_but_one(before: Site, after: Site, id: PermitId) -> Bool {
   }
 }
 
+// Says that nobody has signed on to or off the permit, except perhaps this worker.
+spec fn same_workers_but_one(before: Permit, after: Permit, worker: Worker) -> Bool {
+  every other: Worker {
+    other == worker or after.workers.has(other) == before.workers.has(other)
+  }
+}
+
 // Says that `ids` has each point that's at fault and no other, once each and in order.
 spec fn lists_just(ids: [PointId], points: [Point], is_at_fault: fn(Point) -> Bool) -> Bool {
   (every id in ids { id < points.size and is_at_fault(points[id]) })
@@ -446,6 +570,17 @@ spec fn is_first_to_need(site: Site, id: PermitId, point: PointId) -> Bool {
     if Int(other) <= Int(id) {
       (permit.is_active and permit.covers.has(point)) == (other == id)
     }
+  }
+}
+
+spec fn works_at(permit: Permit, worker: Worker, point: Int) -> Bool {
+  permit.workers.has(worker) and permit.covers.has(point)
+}
+
+// Says that of the worker's permits that cover the point, this one was added first.
+spec fn is_first_worked_at(site: Site, id: PermitId, worker: Worker, point: PointId) -> Bool {
+  Int(id) < site.permits.size and every other: PermitId, permit in site.permits {
+    if Int(other) <= Int(id) { works_at(permit, worker, point) == (other == id) }
   }
 }
 

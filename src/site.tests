@@ -131,3 +131,57 @@ test "where several reasons apply, the first is given" {
   expect site.hand_over("di", "ed") fails :off_shift("di")
   expect site.hand_over("ann", "di") fails :off_shift("di")
 }
+
+test "a worker signs on only to an open permit, and with their own lock on each of its points" {
+  var (site, breaker) = site_with_breaker()
+  valve = site.add_point("valve", 2)
+  pump = site.add_permit("pump", [valve, breaker])
+  expect site.sign_on("di", pump) fails :off_shift("di")
+  expect site.sign_on("ann", pump) fails :not_active
+  for point in [breaker, valve] { site.lock("bo", point) }
+  site.open_permit("bo", pump)
+  expect site.sign_off("bo", pump) fails :not_signed_on
+  expect site.sign_on("ann", pump) fails :no_own_locks([valve, breaker])
+  site.lock("ann", valve)
+  expect site.sign_on("ann", pump) fails :no_own_locks([breaker])
+  site.lock("ann", breaker)
+  site.sign_on("ann", pump)
+  expect site.sign_on("ann", pump) fails :already_signed_on
+  expect site.sign_off("di", pump) fails :off_shift("di")
+  expect site.permits[pump].workers == Set.of(["ann"])
+}
+
+test "a permit can't be closed while anyone is signed on, even the closer" {
+  var (site, breaker) = site_with_breaker()
+  pump = site.add_permit("pump", [breaker])
+  for worker in ["bo", "ann"] { site.lock(worker, breaker) }
+  site.open_permit("cy", pump)
+  for worker in ["bo", "ann"] { site.sign_on(worker, pump) }
+  expect site.close_permit("cy", pump) fails :in_use(["ann", "bo"])
+  site.sign_off("bo", pump)
+  expect site.close_permit("ann", pump) fails :in_use(["ann"])
+  site.sign_off("ann", pump)
+  site.close_permit("ann", pump)
+}
+
+test "a worker's lock stays on until they've signed off every permit that covers its point" {
+  var (site, breaker) = site_with_breaker()
+  valve = site.add_point("valve", 1)
+  fan = site.add_permit("fan", [valve])
+  pump = site.add_permit("pump", [breaker])
+  motor = site.add_permit("motor", [breaker])
+  for point in [breaker, valve] { site.lock("ann", point) }
+  for permit in [motor, pump, fan] {
+    site.open_permit("ann", permit)
+    site.sign_on("ann", permit)
+  }
+
+  expect site.leave("ann") fails :locks_left([breaker, valve])
+  expect site.unlock("ann", breaker) fails :signed_on_to(pump)
+  site.sign_off("ann", pump)
+  expect site.unlock("ann", breaker) fails :signed_on_to(motor)
+  site.sign_off("ann", motor)
+  expect site.unlock("ann", breaker) fails :last_lock(breaker, pump)
+  site.lock("bo", breaker)
+  site.unlock("ann", breaker)
+}
