@@ -22,9 +22,15 @@ pub data Permit {
 pub data Holdings { points: Set<PointId> = Set(), permits: Set<Size> = Set() }
 
 pub data LockCount { point: PointId, count: Size }
+pub data WorkerCount { permit: PermitId, count: Size }
 
-// The points where a handover put a lock on and took one off, with their counts after that half.
-pub data Handover { applied: List<LockCount>, removed: List<LockCount> }
+// The points or permits that each of a handover's stages changed, with their counts just after it.
+pub data Handover {
+  applied: List<LockCount>,
+  signed_on: List<WorkerCount>,
+  signed_off: List<WorkerCount>,
+  removed: List<LockCount>,
+}
 
 // Why a step couldn't be taken. If several reasons apply, it's the one that comes first here.
 pub type Refusal =
@@ -90,7 +96,7 @@ pub type Site {
   claim every pub method except [open_permit, close_permit] {
     every id: PermitId, before in (old self).permits { @permits[id].is_active == before.is_active }
   }
-  claim every pub method except [sign_on, sign_off] {
+  claim every pub method except [sign_on, sign_off, hand_over] {
     every id: PermitId, before in (old self).permits {
       identical(@permits[id].workers, before.workers)
     }
@@ -150,6 +156,10 @@ pub fn Site.add_permit(edit self, name: Str, take covers: List<PointId>) -> Perm
 
 pub fn Site.lock_counts(self, ids: [PointId]) -> List<LockCount> {
   ids.map(id => LockCount { point: id, count: @points[id].locks.size })
+}
+
+pub fn Site.worker_counts(self, ids: [PermitId]) -> List<WorkerCount> {
+  ids.map(id => WorkerCount { permit: id, count: @permits[id].workers.size })
 }
 
 pub fn Site.covered_by(self, id: PermitId) -> List<PointId> { @permits[id].covers }
@@ -350,8 +360,9 @@ pub fn Site.sign_off(edit self, worker: Worker, id: PermitId) fails Refusal {
   @on_shift[worker].permits.swap_remove(Int(id))
 }
 
-// The replacement's locks go on, and then the outgoing worker's come off and that worker goes off
-// shift. The halves are private, so no caller can stop between them or run just one.
+// The replacement's locks go on and they sign on. Then the outgoing worker signs off, takes their
+// locks off and goes off shift. Each stage is a method, so that the site's claims hold between
+// them, and is private, so that no caller can stop there.
 pub fn Site.hand_over(edit self, outgoing: Worker, replacement: Worker) -> Handover fails Refusal {
   spec are_both_here = (old @on_shift).has(outgoing) and (old @on_shift).has(replacement)
   spec has_room = every point in old @points { not lacks_hole(point, outgoing, replacement) }
@@ -367,32 +378,42 @@ pub fn Site.hand_over(edit self, outgoing: Worker, replacement: Worker) -> Hando
       and lists_just(ids, old @points, point => lacks_hole(point, outgoing, replacement))
   }
 
-  // All of the outgoing worker's locks move, and nobody else's, or else nothing changes.
+  // All of the outgoing worker's locks and permits move, and nobody else's, or else nothing
+  // changes.
   claim if fails { identical(self, old self) }
   claim if succeeds {
     @points.size == (old @points).size and every at, before in old @points {
-      has_taken_over(before, @points[at], outgoing, replacement)
+      has_taken_over(before.locks, @points[at].locks, outgoing, replacement)
+    }
+  }
+
+  claim if succeeds {
+    @permits.size == (old @permits).size and every at, before in old @permits {
+      has_taken_over(before.workers, @permits[at].workers, outgoing, replacement)
     }
   }
 
   claim if succeeds { @on_shift.has(replacement) and not @on_shift.has(outgoing) }
   claim same_shift_but_one(old self, self, outgoing)
-  claim identical(@permits, old @permits)
+  claim same_but_workers(old @permits, @permits)
 
-  joined = @begin_handover(outgoing, replacement)
-  applied = @lock_counts(joined)
-  left = @finish_handover(outgoing, replacement)
-  Handover { applied, removed: @lock_counts(left) }
+  applied = @lock_counts(@begin_handover(outgoing, replacement))
+  signed_on = @worker_counts(@sign_on_replacement(outgoing, replacement))
+  signed_off = @worker_counts(@sign_off_outgoing(outgoing, replacement))
+  removed = @lock_counts(@finish_handover(outgoing, replacement))
+  Handover { applied, signed_on, signed_off, removed }
 }
 
-// The first half of a handover. The replacement applies a lock beside each of the outgoing
-// worker's, except where they have one already. Returns the points that got a new lock.
+// A handover's first stage, and the only one that can be refused. The replacement applies a lock
+// beside each of the outgoing worker's, unless they have one there. Returns the points that got
+// one.
 fn Site.begin_handover(edit self, outgoing: Worker, replacement: Worker) -> List<PointId>
     fails Refusal {
   claim if fails { identical(self, old self) }
   claim if succeeds {
-    @points.size == (old @points).size
-      and every at, before in old @points { has_joined(before, @points[at], outgoing, replacement) }
+    @points.size == (old @points).size and every at, before in old @points {
+      has_joined(before.locks, @points[at].locks, outgoing, replacement)
+    }
   }
 
   claim every worker: Worker { @on_shift.has(worker) == (old @on_shift).has(worker) }
@@ -410,7 +431,7 @@ fn Site.begin_handover(edit self, outgoing: Worker, replacement: Worker) -> List
     invariant @points.size == (old @points).size
     invariant every at, before in old @points {
       if joined.has(at) and not _rest.has(at) {
-        has_joined(before, @points[at], outgoing, replacement)
+        has_joined(before.locks, @points[at].locks, outgoing, replacement)
           and @points[at].locks.size == before.locks.size + 1
           and @points[at].holes == before.holes
       } else {
@@ -427,14 +448,58 @@ fn Site.begin_handover(edit self, outgoing: Worker, replacement: Worker) -> List
   prove every at, point in @points {
     every tag in point.locks { @on_shift[tag].points.has(at) }
   } by {
-    prove has_joined((old @points)[at], point, outgoing, replacement)
+    prove has_joined((old @points)[at].locks, point.locks, outgoing, replacement)
   }
 
   in_order(joined)
 }
 
-// The second half of a handover, which can't be refused. The outgoing worker removes all of their
-// locks and goes off shift. Returns the points that lost a lock.
+// The replacement signs on to each of the outgoing worker's permits, unless they're on it already.
+// Returns the permits that they signed on to.
+fn Site.sign_on_replacement(edit self, outgoing: Worker, replacement: Worker) -> List<PermitId> {
+  require @on_shift.has(outgoing) and @on_shift.has(replacement)
+  proved require every point in @points {
+    if point.locks.has(outgoing) { point.locks.has(replacement) }
+  }
+
+  claim same_but_workers(old @permits, @permits)
+  claim every at, before in old @permits {
+    has_joined(before.workers, @permits[at].workers, outgoing, replacement)
+  }
+
+  claim every worker: Worker { @on_shift.has(worker) == (old @on_shift).has(worker) }
+  claim identical(@points, old @points)
+
+  joined = @on_shift[outgoing].permits.difference(@on_shift[replacement].permits)
+  set_signed(edit @permits, joined, replacement, true)
+  @on_shift[replacement].permits.add_all(joined)
+  in_order(joined).map(at => PermitId.at(@permits, at))
+}
+
+// The outgoing worker signs off all of their permits, which this returns.
+fn Site.sign_off_outgoing(edit self, outgoing: Worker, replacement: Worker) -> List<PermitId> {
+  require @on_shift.has(outgoing)
+
+  // They sign off no permit until the replacement is on it.
+  proved require every permit in @permits {
+    if permit.workers.has(outgoing) { permit.workers.has(replacement) }
+  }
+
+  claim same_but_workers(old @permits, @permits)
+  claim every at, before in old @permits {
+    has_left(before.workers, @permits[at].workers, outgoing)
+  }
+
+  claim every worker: Worker { @on_shift.has(worker) == (old @on_shift).has(worker) }
+  claim identical(@points, old @points)
+
+  held = replace(edit @on_shift[outgoing].permits, Set())
+  set_signed(edit @permits, held, outgoing, false)
+  in_order(held).map(at => PermitId.at(@permits, at))
+}
+
+// A handover's last stage. The outgoing worker removes all of their locks and goes off shift.
+// Returns the points that lost a lock.
 fn Site.finish_handover(edit self, outgoing: Worker, replacement: Worker) -> List<PointId> {
   require outgoing != replacement
   require @on_shift.has(outgoing) and @on_shift.has(replacement)
@@ -445,8 +510,10 @@ fn Site.finish_handover(edit self, outgoing: Worker, replacement: Worker) -> Lis
     if point.locks.has(outgoing) { point.locks.has(replacement) }
   }
 
+  proved require every permit in @permits { not permit.workers.has(outgoing) }
+
   claim @points.size == (old @points).size
-    and every at, before in old @points { has_left(before, @points[at], outgoing) }
+    and every at, before in old @points { has_left(before.locks, @points[at].locks, outgoing) }
   claim not @on_shift.has(outgoing)
   claim same_shift_but_one(old self, self, outgoing)
   claim identical(@permits, old @permits)
@@ -456,7 +523,7 @@ fn Site.finish_handover(edit self, outgoing: Worker, replacement: Worker) -> Lis
     invariant @points.size == (old @points).size
     invariant every at, before in old @points {
       if held.has(at) and not _rest.has(at) {
-        has_left(before, @points[at], outgoing)
+        has_left(before.locks, @points[at].locks, outgoing)
           and @points[at].locks.size == before.locks.size - 1
           and @points[at].holes == before.holes
       } else {
@@ -471,8 +538,8 @@ fn Site.finish_handover(edit self, outgoing: Worker, replacement: Worker) -> Lis
   in_order(held)
 }
 
-fn in_order(ids: Set<PointId>) -> List<PointId> {
-  claim every id: PointId { result.has(id) == ids.has(id) }
+fn in_order(ids: Set<Size>) -> List<Size> {
+  claim every id: Size { result.has(id) == ids.has(id) }
   claim every at in 1..result.size { result[at - 1] < result[at] }
 
   ids.keys().sorted()
@@ -495,6 +562,24 @@ fn set_need(edit needed_by: [Set<Size>], points: [PointId], permit: Size, is_nee
     }
 
     if is_needed { needed_by[point].add(permit) } else { needed_by[point].swap_remove(permit) }
+  }
+}
+
+fn set_signed(edit permits: [Permit], positions: Set<Size>, worker: Worker, is_signed: Bool) {
+  claim same_but_workers(old permits, permits)
+  claim every at, before in old permits {
+    every other: Worker {
+      permits[at].workers.has(other)
+        == if other == worker and positions.has(at) { is_signed } else { before.workers.has(other) }
+    }
+  }
+
+  for at in positions {
+    if is_signed {
+      permits[at].workers.add(worker)
+    } else {
+      permits[at].workers.swap_remove(worker)
+    }
   }
 }
 
@@ -546,6 +631,15 @@ spec fn same_permits_but_one(before: Site, after: Site, id: PermitId) -> Bool {
   }
 }
 
+// Says that no permit has been added or changed, except in who is signed on to it.
+spec fn same_but_workers(before: [Permit], after: [Permit]) -> Bool {
+  after.size == before.size and every at, permit in before {
+    after[at].name == permit.name
+      and after[at].covers == permit.covers
+      and after[at].is_active == permit.is_active
+  }
+}
+
 // Says that nobody has signed on to or off the permit, except perhaps this worker.
 spec fn same_workers_but_one(before: Permit, after: Permit, worker: Worker) -> Bool {
   every other: Worker {
@@ -588,26 +682,34 @@ spec fn lacks_hole(point: Point, outgoing: Worker, replacement: Worker) -> Bool 
   point.locks.has(outgoing) and not point.locks.has(replacement) and point.locks.size >= point.holes
 }
 
-spec fn has_joined(before: Point, after: Point, outgoing: Worker, replacement: Worker) -> Bool {
+// Each of these compares the tags on a hasp, or the names on a permit, before and after.
+spec fn has_joined(
+  before: Set<Worker>,
+  after: Set<Worker>,
+  outgoing: Worker,
+  replacement: Worker,
+) -> Bool {
   every tag: Worker {
-    after.locks.has(tag)
-      == (before.locks.has(tag) or (tag == replacement and before.locks.has(outgoing)))
+    after.has(tag) == (before.has(tag) or (tag == replacement and before.has(outgoing)))
   }
 }
 
-spec fn has_left(before: Point, after: Point, outgoing: Worker) -> Bool {
-  every tag: Worker {
-    after.locks.has(tag) == (before.locks.has(tag) and tag != outgoing)
-  }
+spec fn has_left(before: Set<Worker>, after: Set<Worker>, outgoing: Worker) -> Bool {
+  every tag: Worker { after.has(tag) == (before.has(tag) and tag != outgoing) }
 }
 
-spec fn has_taken_over(before: Point, after: Point, outgoing: Worker, replacement: Worker) -> Bool {
+spec fn has_taken_over(
+  before: Set<Worker>,
+  after: Set<Worker>,
+  outgoing: Worker,
+  replacement: Worker,
+) -> Bool {
   every tag: Worker {
-    after.locks.has(tag)
+    after.has(tag)
       == if tag == replacement {
-        before.locks.has(replacement) or before.locks.has(outgoing)
+        before.has(replacement) or before.has(outgoing)
       } else {
-        tag != outgoing and before.locks.has(tag)
+        tag != outgoing and before.has(tag)
       }
   }
 }

@@ -77,6 +77,8 @@ test "in a handover the replacement's lock goes on before the worker's comes off
   var in_one_step = copy site
   expect in_one_step.hand_over("ann", "cy") == Handover {
     applied: [LockCount { point: breaker, count: 2 }],
+    signed_on: [],
+    signed_off: [],
     removed: [LockCount { point: breaker, count: 1 }, LockCount { point: valve, count: 1 }],
   }
 
@@ -184,4 +186,32 @@ test "a worker's lock stays on until they've signed off every permit that covers
   expect site.unlock("ann", breaker) fails :last_lock(breaker, pump)
   site.lock("bo", breaker)
   site.unlock("ann", breaker)
+}
+
+test "a handover carries the worker's permits, and a replacement doesn't sign on twice" {
+  var (site, breaker) = site_with_breaker()
+  pump = site.add_permit("pump", [breaker])
+  motor = site.add_permit("motor", [breaker])
+  for worker in ["ann", "cy"] { site.lock(worker, breaker) }
+  for permit in [motor, pump] {
+    site.open_permit("ann", permit)
+    site.sign_on("ann", permit)
+  }
+
+  site.sign_on("cy", motor)
+
+  // The hasp has no hole for bo's lock.
+  before = copy site
+  expect site.hand_over("ann", "bo") fails :no_hole_for_replacement([breaker])
+  expect site == before
+
+  expect site.hand_over("ann", "cy") == Handover {
+    applied: [],
+    signed_on: [WorkerCount { permit: pump, count: 2 }],
+    signed_off: [WorkerCount { permit: pump, count: 1 }, WorkerCount { permit: motor, count: 1 }],
+    removed: [LockCount { point: breaker, count: 1 }],
+  }
+
+  expect site.permits.all(permit => permit.workers == Set.of(["cy"]))
+  expect site.unlock("cy", breaker) fails :signed_on_to(pump)
 }
