@@ -8,6 +8,8 @@ pub locked port Plant = Site {
   unlock,
   open_permit,
   close_permit,
+  sign_on,
+  sign_off,
   hand_over,
   lock_counts,
   covered_by,
@@ -21,6 +23,8 @@ pub type Action =
   | unlock(Worker, PointId)
   | open(Worker, PermitId)
   | close(Worker, PermitId)
+  | sign_on(Worker, PermitId)
+  | sign_off(Worker, PermitId)
   | hand_over(outgoing: Worker, replacement: Worker)
 
 pub type Event = lock_on(Worker) | lock_off(Worker) | opened(PermitId) | closed(PermitId)
@@ -38,6 +42,8 @@ pub fn perform(action: Action) -> List<Change> {
   claim before Plant.unlock(worker, point) { action == :unlock(worker, point) }
   claim before Plant.open_permit(worker, permit) { action == :open(worker, permit) }
   claim before Plant.close_permit(worker, permit) { action == :close(worker, permit) }
+  claim before Plant.sign_on(worker, permit) { action == :sign_on(worker, permit) }
+  claim before Plant.sign_off(worker, permit) { action == :sign_off(worker, permit) }
   claim before Plant.hand_over(from, to) { action == :hand_over(from, to) }
 
   // It's asked just once, and the action is refused if and only if the site refuses it.
@@ -47,6 +53,8 @@ pub fn perform(action: Action) -> List<Change> {
       + Plant.unlock.calls.size
       + Plant.open_permit.calls.size
       + Plant.close_permit.calls.size
+      + Plant.sign_on.calls.size
+      + Plant.sign_off.calls.size
       + Plant.hand_over.calls.size
     == 1
   claim succeeds == match action {
@@ -56,6 +64,8 @@ pub fn perform(action: Action) -> List<Change> {
     :unlock(_, _) => Plant.unlock returned _
     :open(_, _) => Plant.open_permit returned _
     :close(_, _) => Plant.close_permit returned _
+    :sign_on(_, _) => Plant.sign_on returned _
+    :sign_off(_, _) => Plant.sign_off returned _
     :hand_over(_, _) => Plant.hand_over returned _
   }
 
@@ -85,6 +95,14 @@ pub fn perform(action: Action) -> List<Change> {
       :close(worker, permit) => {
         Plant.close_permit(worker, permit)
         changes_at(Plant.covered_by(permit), :closed(permit))
+      }
+      :sign_on(worker, permit) => {
+        Plant.sign_on(worker, permit)
+        []
+      }
+      :sign_off(worker, permit) => {
+        Plant.sign_off(worker, permit)
+        []
       }
       :hand_over(outgoing, replacement) => {
         handover = Plant.hand_over(outgoing, replacement)

@@ -21,10 +21,17 @@ type Request =
   | unlock(Name, Spot)
   | open(Name, Job)
   | close(Name, Job)
+  | sign_on(Name, Job)
+  | sign_off(Name, Job)
   | hand_over(Name, Name)
 
 // The spec, written without any of the site's code.
-data Model { locks: Set<(Name, Spot)> = Set(), active: Set<Job> = Set(), here: Set<Name> = Set() }
+data Model {
+  locks: Set<(Name, Spot)> = Set(),
+  active: Set<Job> = Set(),
+  here: Set<Name> = Set(),
+  signed: Set<(Name, Job)> = Set(),
+}
 
 fn Model.count(self, spot: Spot) -> Int { @locks.count(((_, at)) => at == spot) }
 
@@ -32,6 +39,9 @@ fn Model.is_safe(self) -> Bool {
   @active.all(job => job.covers.all(spot => @count(spot) > 0))
     and Spot.all.all(spot => @count(spot) <= spot.holes)
     and @locks.all(((name, _)) => @here.has(name))
+    and @signed.all(((name, job)) => {
+      @active.has(job) and job.covers.all(spot => @locks.has((name, spot)))
+    })
 }
 
 // Makes the change without asking whether it's safe. Returns false if it can't even be tried.
@@ -46,12 +56,19 @@ fn Model.force(edit self, request: Request) -> Bool {
     :unlock(name, spot) => @locks.swap_remove((name, spot))
     :open(name, job) => @here.has(name) and @active.add(job)
     :close(name, job) => @here.has(name) and @active.swap_remove(job)
+    :sign_on(name, job) => @signed.add((name, job))
+    :sign_off(name, job) => @signed.swap_remove((name, job))
     :hand_over(from, to) => {
       for spot in Spot.all {
         if @locks.has((from, spot)) { @locks.add((to, spot)) }
       }
 
+      for job in Job.all {
+        if @signed.has((from, job)) { @signed.add((to, job)) }
+      }
+
       if not (@is_safe() and @here.has(to) and from != to) { return false }
+      @signed.retain(((name, _)) => name != from)
       @locks.retain(((name, _)) => name != from)
       @here.swap_remove(from)
     }
@@ -76,7 +93,7 @@ fn Model.answer(edit self, request: Request) -> Answer {
   before = copy self
   if not @allows(request) { return Answer { counts: none } }
   counts: List<(PointId, Int)> = match request {
-    :arrive(_) | :leave(_) => []
+    :arrive(_) | :leave(_) | :sign_on(_, _) | :sign_off(_, _) => []
     :lock(_, spot) | :unlock(_, spot) => @counts([spot])
     :open(_, job) | :close(_, job) => @counts(job.covers)
     :hand_over(from, to) => {
@@ -113,6 +130,8 @@ fn ask_desk(request: Request) -> Answer {
     :unlock(name, spot) => :unlock(name.name, point_id(spot))
     :open(name, job) => :open(name.name, permit_id(job))
     :close(name, job) => :close(name.name, permit_id(job))
+    :sign_on(name, job) => :sign_on(name.name, permit_id(job))
+    :sign_off(name, job) => :sign_off(name.name, permit_id(job))
     :hand_over(from, to) => :hand_over(from.name, to.name)
   }
 
@@ -135,23 +154,27 @@ fn observed() -> Model {
 
   for job in Job.all {
     if now.permits[permit_id(job)].is_active { model.active.add(job) }
+    for name in Name.all {
+      if now.permits[permit_id(job)].workers.has(name.name) { model.signed.add((name, job)) }
+    }
   }
 
   model
 }
 
 // Everyone is on shift, and only ann's locks protect the work on the pump.
-fn begin_work() -> Model {
+fn begin_work(is_ann_signed_on: Bool = false) -> Model {
   for name in Name.all { expect is_accepted(:arrive(name)) }
   for spot in Spot.all { expect is_accepted(:lock(:ann, spot)) }
   expect is_accepted(:open(:ann, :pump))
+  if is_ann_signed_on { expect is_accepted(:sign_on(:ann, :pump)) }
   observed()
 }
 
 with Plant = empty_site()
 
 test "the desk answers just as the model does" (requests: List<Request>) {
-  var model = begin_work()
+  var model = begin_work(each(false, true))
   for request in requests {
     expect ask_desk(request) == model.answer(request)
     expect observed() == model
@@ -173,7 +196,7 @@ type Requests = List<Request> where it.size <= 6
 
 // Each crew has a core of its own, so that another can run between any two calls of Plant.
 test "crews that act at once get the answers of some sequential order" (crews: [Requests; 3]) {
-  start = begin_work()
+  start = begin_work(each(false, true))
   calls = always(
     () => observed().is_safe(),
     () => concurrency_check.merge(
@@ -193,10 +216,12 @@ test "crews that act at once get the answers of some sequential order" (crews: [
 }
 
 test "nobody sees a handover half done, or gets between its halves" {
-  _ = begin_work()
+  start = begin_work(each(false, true))
   races: List<Request> = [:hand_over(:ann, :cy), :unlock(:cy, :valve), :hand_over(:ann, :bo)]
   accepted = always(
-    () => observed().is_safe() and Spot.all.all(spot => observed().count(spot) == 1),
+    () => observed().is_safe()
+      and Spot.all.all(spot => observed().count(spot) == 1)
+      and observed().signed.size == start.signed.size,
     () => simulate(only: [], () => cores.map(races, is_accepted)),
   )
 
@@ -209,4 +234,15 @@ test "nobody gets between a change and its count of locks" {
   answers = simulate(only: [], () => cores.map(races, ask_desk))
   breaker = point_id(:breaker)
   expect answers.flat_map(answer => answer.counts else []).sorted() == [(breaker, 2), (breaker, 3)]
+}
+
+test "of a sign-on and a closing that race, just one is accepted" {
+  _ = begin_work()
+  races: List<Request> = [:sign_on(:ann, :pump), :close(:bo, :pump)]
+  accepted = always(
+    () => observed().is_safe(),
+    () => simulate(only: [], () => cores.map(races, is_accepted)),
+  )
+
+  expect accepted[0] != accepted[1]
 }

@@ -80,6 +80,7 @@ fn points_at_fault(action: Action, refusal: Refusal) -> List<PointId> {
   if action is :lock(_, point) | :unlock(_, point) { return [point] }
   match refusal {
     :no_hole_for_replacement(points) | :locks_left(points) | :not_locked(points) => points
+    :no_own_locks(points) => points
     else => []
   }
 }
@@ -109,6 +110,8 @@ fn attempt_text(layout: Site, action: Action) -> Text {
     :unlock(worker, point) => "{worker} can't unlock {layout.points[point].name}"
     :open(worker, permit) => "{worker} can't open {layout.permits[permit].name}"
     :close(worker, permit) => "{worker} can't close {layout.permits[permit].name}"
+    :sign_on(worker, permit) => "{worker} can't sign on to {layout.permits[permit].name}"
+    :sign_off(worker, permit) => "{worker} can't sign off {layout.permits[permit].name}"
     :hand_over(outgoing, replacement) => "{outgoing} can't hand over to {replacement}"
   }
 }

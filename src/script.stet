@@ -140,6 +140,11 @@ fn Parser.add_steps(edit self, time_text: Str, words: [Str]) {
     [name, "opens", _, ..] => words[2..].map(permit => Action.open(@member(name), @permit(permit)))
     [name, "closes", _, ..] =>
       words[2..].map(permit => Action.close(@member(name), @permit(permit)))
+    [name, "signs", "on", _, ..] =>
+      words[3..].map(permit => Action.sign_on(@member(name), @permit(permit)))
+    [name, "signs", "off", _, ..] =>
+      words[3..].map(permit => Action.sign_off(@member(name), @permit(permit)))
+    [_, "signs", ..] => fail @problem("expected `signs on PERMIT...` or `signs off PERMIT...`")
     else =>
       fail @problem("expected a shift, or a worker who locks, unlocks, opens or closes something")
   }

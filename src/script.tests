@@ -47,6 +47,24 @@ test "a replacement may be on shift already, and may replace several workers" {
     == [:hand_over("ann", "cy"), :hand_over("bo", "cy")]
 }
 
+test "a `signs` line gives a step for each permit, and its words can still be names" {
+  script = parse("""
+    {layout}permit off covers breaker
+    crew fitters
+      06:00 shift signs
+      06:10 signs signs on off pump
+      06:20 signs signs off off
+      06:30 signs opens off
+    """)
+  (pump, off) = (PermitId.at(script.site.permits, 0), PermitId.at(script.site.permits, 1))
+  expect script.crews[0].steps[1..].map(step => step.action) == [
+    :sign_on("signs", off),
+    :sign_on("signs", pump),
+    :sign_off("signs", off),
+    :open("signs", off),
+  ]
+}
+
 test "reads a file that was saved on Windows" {
   expect parse("\u{feff}point breaker holes 3\r\n\r\ncrew fitters\r\n").crews[0].name == "fitters"
 }
@@ -83,6 +101,14 @@ const mistakes: List<(Text, Text)> = [
     "expected a shift, or a worker who locks, unlocks, opens or closes something",
   ),
   ("07:00 ann opens fan", "no permit called fan is declared above"),
+  ("07:00 ann signs", "expected `signs on PERMIT...` or `signs off PERMIT...`"),
+  ("07:00 ann signs on", "expected `signs on PERMIT...` or `signs off PERMIT...`"),
+  ("07:00 ann signs off", "expected `signs on PERMIT...` or `signs off PERMIT...`"),
+  ("07:00 ann signs pump", "expected `signs on PERMIT...` or `signs off PERMIT...`"),
+  ("07:00 ann signs onto pump", "expected `signs on PERMIT...` or `signs off PERMIT...`"),
+  ("07:00 ann signs on breaker", "no permit called breaker is declared above"),
+  ("07:00 ann signs off pump fan", "no permit called fan is declared above"),
+  ("07:00 bo signs on pump", "bo belongs to the crew riggers"),
   ("07:00 cy locks breaker", "cy isn't in an earlier `shift` line"),
   ("07:00 bo locks breaker", "bo belongs to the crew riggers"),
   ("07:00 shift bo for ann", "bo belongs to the crew riggers"),
