@@ -1,5 +1,5 @@
 // The permit desk, through which all crews share one site. Each action is a single step there.
-import ./site { LockCount, PermitId, PointId, Site, Worker }
+import ./site { LockCount, PermitId, PointId, Site, Worker, WorkerCount }
 
 pub locked port Plant = Site {
   arrive,
@@ -12,6 +12,7 @@ pub locked port Plant = Site {
   sign_off,
   hand_over,
   lock_counts,
+  worker_counts,
   covered_by,
   snapshot,
 }
@@ -27,10 +28,19 @@ pub type Action =
   | sign_off(Worker, PermitId)
   | hand_over(outgoing: Worker, replacement: Worker)
 
-pub type Event = lock_on(Worker) | lock_off(Worker) | opened(PermitId) | closed(PermitId)
+pub type Event =
+  | lock_on(Worker)
+  | lock_off(Worker)
+  | opened(PermitId)
+  | closed(PermitId)
+  | signed_on(Worker)
+  | signed_off(Worker)
 
-// Something that happened at a point, and how many locks were on it just afterward.
-pub data Change { point: PointId, event: Event, lock_count: Size }
+pub type Place = point(PointId) | permit(PermitId)
+
+// Something that happened, and how many locks were on the point or workers on the permit just
+// after.
+pub data Change { place: Place, event: Event, count: Size }
 
 // Carries out the action and returns what it changed, in order. If the site refuses it, this fails
 // with the reason, and nothing has changed.
@@ -69,7 +79,7 @@ pub fn perform(action: Action) -> List<Change> {
     :hand_over(_, _) => Plant.hand_over returned _
   }
 
-  // No other crew acts between a change and the count of locks.
+  // No other crew acts between a change and its count of locks or workers.
   atomic Plant {
     match action {
       :arrive(worker) => {
@@ -90,33 +100,43 @@ pub fn perform(action: Action) -> List<Change> {
       }
       :open(worker, permit) => {
         Plant.open_permit(worker, permit)
-        changes_at(Plant.covered_by(permit), :opened(permit))
+        changes_at(Plant.covered_by(permit), :opened(permit)) + changes_on(permit, :opened(permit))
       }
       :close(worker, permit) => {
         Plant.close_permit(worker, permit)
-        changes_at(Plant.covered_by(permit), :closed(permit))
+        changes_at(Plant.covered_by(permit), :closed(permit)) + changes_on(permit, :closed(permit))
       }
       :sign_on(worker, permit) => {
         Plant.sign_on(worker, permit)
-        []
+        changes_on(permit, :signed_on(worker))
       }
       :sign_off(worker, permit) => {
         Plant.sign_off(worker, permit)
-        []
+        changes_on(permit, :signed_off(worker))
       }
       :hand_over(outgoing, replacement) => {
         handover = Plant.hand_over(outgoing, replacement)
-        changes_of(handover.applied, :lock_on(replacement))
-          + changes_of(handover.removed, :lock_off(outgoing))
+        point_changes(handover.applied, :lock_on(replacement))
+          + permit_changes(handover.signed_on, :signed_on(replacement))
+          + permit_changes(handover.signed_off, :signed_off(outgoing))
+          + point_changes(handover.removed, :lock_off(outgoing))
       }
     }
   }
 }
 
 fn changes_at(points: [PointId], event: Event) -> List<Change> {
-  changes_of(Plant.lock_counts(points), event)
+  point_changes(Plant.lock_counts(points), event)
 }
 
-fn changes_of(counts: [LockCount], event: Event) -> List<Change> {
-  counts.map(locks => Change { point: locks.point, event, lock_count: locks.count })
+fn changes_on(permit: PermitId, event: Event) -> List<Change> {
+  permit_changes(Plant.worker_counts([permit]), event)
+}
+
+fn point_changes(counts: [LockCount], event: Event) -> List<Change> {
+  counts.map(locks => Change { place: :point(locks.point), event, count: locks.count })
+}
+
+fn permit_changes(counts: [WorkerCount], event: Event) -> List<Change> {
+  counts.map(workers => Change { place: :permit(workers.permit), event, count: workers.count })
 }

@@ -82,24 +82,33 @@ fn Model.allows(edit self, request: Request) -> Bool {
   true
 }
 
-// The count of locks after each change that a request made, or none if it was refused.
-type Answer { counts: List<(PointId, Int)>? }
+// The count of locks or workers after each change that a request made, or none if it was refused.
+type Answer { counts: List<(Place, Int)>? }
 
-fn Model.counts(self, spots: [Spot]) -> List<(PointId, Int)> {
-  spots.map(spot => (point_id(spot), @count(spot)))
+// `extra` is for the replacement, who is counted beside the outgoing worker in mid-handover.
+fn Model.counts(self, spots: [Spot], extra: Int = 0) -> List<(Place, Int)> {
+  spots.map(spot => (Place.point(point_id(spot)), @count(spot) + extra))
+}
+
+fn Model.head_counts(self, jobs: [Job], extra: Int = 0) -> List<(Place, Int)> {
+  jobs.map(job => (Place.permit(permit_id(job)), @signed.count(((_, on)) => on == job) + extra))
 }
 
 fn Model.answer(edit self, request: Request) -> Answer {
   before = copy self
   if not @allows(request) { return Answer { counts: none } }
-  counts: List<(PointId, Int)> = match request {
-    :arrive(_) | :leave(_) | :sign_on(_, _) | :sign_off(_, _) => []
+  counts: List<(Place, Int)> = match request {
+    :arrive(_) | :leave(_) => []
     :lock(_, spot) | :unlock(_, spot) => @counts([spot])
-    :open(_, job) | :close(_, job) => @counts(job.covers)
+    :open(_, job) | :close(_, job) => @counts(job.covers) + @head_counts([job])
+    :sign_on(_, job) | :sign_off(_, job) => @head_counts([job])
     :hand_over(from, to) => {
       held = Spot.all.filter(spot => before.locks.has((from, spot)))
-      joined = held.filter(spot => not before.locks.has((to, spot)))
-      joined.map(spot => (point_id(spot), before.count(spot) + 1)) + @counts(held)
+      jobs = Job.all.filter(job => before.signed.has((from, job)))
+      before.counts(held.filter(spot => not before.locks.has((to, spot))), 1)
+        + before.head_counts(jobs.filter(job => not before.signed.has((to, job))), 1)
+        + @head_counts(jobs)
+        + @counts(held)
     }
   }
 
@@ -136,7 +145,7 @@ fn ask_desk(request: Request) -> Answer {
   }
 
   changes = perform(action) catch _ { return Answer { counts: none } }
-  Answer { counts: changes.map(change => (change.point, Int(change.lock_count))) }
+  Answer { counts: changes.map(change => (change.place, Int(change.count))) }
 }
 
 fn is_accepted(request: Request) -> Bool { ask_desk(request).counts is not none }
@@ -183,12 +192,12 @@ test "the desk answers just as the model does" (requests: List<Request>) {
 
 test "a handover reports the replacement's locks first, with the count after each half" {
   _ = begin_work()
-  (breaker, valve) = (point_id(:breaker), point_id(:valve))
+  (breaker, valve) = (Place.point(point_id(:breaker)), Place.point(point_id(:valve)))
   expect perform(:hand_over("ann", "cy")) == [
-    Change { point: breaker, event: :lock_on("cy"), lock_count: 2 },
-    Change { point: valve, event: :lock_on("cy"), lock_count: 2 },
-    Change { point: breaker, event: :lock_off("ann"), lock_count: 1 },
-    Change { point: valve, event: :lock_off("ann"), lock_count: 1 },
+    Change { place: breaker, event: :lock_on("cy"), count: 2 },
+    Change { place: valve, event: :lock_on("cy"), count: 2 },
+    Change { place: breaker, event: :lock_off("ann"), count: 1 },
+    Change { place: valve, event: :lock_off("ann"), count: 1 },
   ]
 }
 
@@ -232,8 +241,9 @@ test "nobody gets between a change and its count of locks" {
   _ = begin_work()
   races: List<Request> = [:lock(:bo, :breaker), :lock(:cy, :breaker)]
   answers = simulate(only: [], () => cores.map(races, ask_desk))
-  breaker = point_id(:breaker)
-  expect answers.flat_map(answer => answer.counts else []).sorted() == [(breaker, 2), (breaker, 3)]
+  breaker = Place.point(point_id(:breaker))
+  expect answers.flat_map(answer => answer.counts else []).sorted_by(((_, count)) => count)
+    == [(breaker, 2), (breaker, 3)]
 }
 
 test "of a sign-on and a closing that race, just one is accepted" {

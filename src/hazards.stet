@@ -48,7 +48,8 @@ fn histories(plan: Script, log: [Entry]) -> List<List<Mark>> {
     :done(changes) = entry.outcome else continue
     time = plan.crews[entry.id.crew].steps[entry.id.step].time
     for change in changes {
-      marks[change.point].push(Mark { id: entry.id, time, event: change.event })
+      :point(at) = change.place else continue
+      marks[at].push(Mark { id: entry.id, time, event: change.event })
     }
   }
 
@@ -61,6 +62,7 @@ fn Tally.count(edit self, event: Event) {
     :lock_off(_) => @locks -= 1
     :opened(_) => @permits += 1
     :closed(_) => @permits -= 1
+    :signed_on(_) | :signed_off(_) => {}
   }
 }
 

@@ -1,6 +1,7 @@
 // lockout [--order N] [--tries N] [SCRIPT]
 //
-// Rehearses a script, and prints each point's lock history and the steps that would have failed.
+// Rehearses a script, and prints each point's lock history, the permits' sign-on sheets and the
+// steps that would have failed.
 import cli
 import io
 import system

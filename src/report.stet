@@ -1,15 +1,17 @@
 // Puts a rehearsal into words.
 import unicode
-import ./desk { Action, Change }
+import ./desk { Action, Change, Place }
 import ./races { Search }
 import ./rehearsal { Rehearsal, StepId }
 import ./script { Script, Step }
-import ./site { Point, PointId, Refusal, Site }
+import ./site { Permit, PermitId, Point, PointId, Refusal, Site }
 
-// Returns each point's history, and then what was left open and what failed.
+// Returns each point's history, the sign-on sheets, and then what was left open and what failed.
 pub fn describe(plan: Script, run: Rehearsal, search: Search?) -> Text {
   var sections = List<Text>()
-  for at, rows in history_rows(plan, run) { sections.push(history(run.site.points[at], rows)) }
+  Tables { histories, sheets } = tables_of(plan, run)
+  for at, rows in histories { sections.push(history(run.site.points[at], rows)) }
+  for id in sheets.keys().sorted() { sections.push(sheet(run.site.permits[id], sheets[id])) }
 
   still_open = run.site.permits.filter(permit => permit.is_active).map(permit => permit.name)
   if not still_open.is_empty() {
@@ -23,23 +25,44 @@ pub fn describe(plan: Script, run: Rehearsal, search: Search?) -> Text {
 
 type Row = List<Text>
 
-fn history_rows(plan: Script, run: Rehearsal) -> List<List<Row>> {
-  var rows = List.filled(plan.site.points.size, List<Row>())
+// Every point has a history, but a permit only has a sheet if a `signs` line names it.
+type Tables { histories: List<List<Row>>, sheets: Map<PermitId, List<Row>> = Map() }
+
+fn Tables.new(plan: Script) -> Tables {
+  var tables = Tables { histories: List.filled(plan.site.points.size, List<Row>()) }
+  for crew in plan.crews {
+    for step in crew.steps {
+      if step.action is :sign_on(_, permit) | :sign_off(_, permit) { tables.sheets[permit] = [] }
+    }
+  }
+
+  tables
+}
+
+fn Tables.add(edit self, place: Place, take row: Row) {
+  match place {
+    :point(point) => @histories[point].push(row)
+    :permit(permit) => if edit @sheets.get(permit) is some(rows) { rows.push(row) }
+  }
+}
+
+fn tables_of(plan: Script, run: Rehearsal) -> Tables {
+  var tables = Tables.new(plan)
   for entry in run.log {
     step = step_at(plan, entry.id)
     match entry.outcome {
       :done(changes) => for change in changes {
         what = change_text(plan.site, step.action, change)
-        rows[change.point].push(["  {step.time}", change.lock_count.with_noun("lock"), what])
+        tables.add(change.place, ["  {step.time}", count_text(change), what])
       }
-      :refused(refusal) => for point in points_at_fault(step.action, refusal) {
+      :refused(refusal) => for place in places_showing(step.action, refusal) {
         what = "{attempt_text(plan.site, step.action)} (line {step.line_number})"
-        rows[point].push(["  {step.time}", "FAILED", what])
+        tables.add(place, ["  {step.time}", "FAILED", what])
       }
     }
   }
 
-  rows
+  tables
 }
 
 fn history(point: Point, rows: [Row]) -> Text {
@@ -47,6 +70,15 @@ fn history(point: Point, rows: [Row]) -> Text {
   text.add(if rows.is_empty() { "  Never locked.\n" } else { unicode.format_table(rows, []) })
   if not point.locks.is_empty() {
     text.add("  Still locked by {point.locks.keys().sorted().join(", ")}.\n")
+  }
+
+  text
+}
+
+fn sheet(permit: Permit, rows: [Row]) -> Text {
+  var text = "permit {permit.name}\n{unicode.format_table(rows, [])}"
+  if not permit.workers.is_empty() {
+    text.add("  Still in use by {permit.workers.keys().sorted().join(", ")}.\n")
   }
 
   text
@@ -75,7 +107,16 @@ fn race_verdict(plan: Script, search: Search) -> Text {
 
 fn step_at(plan: Script, id: StepId) -> read Step { plan.crews[id.crew].steps[id.step] }
 
-// Returns the points whose histories should show this failure.
+// Returns the points whose histories should show this failure, and the permit whose sheet should.
+fn places_showing(action: Action, refusal: Refusal) -> List<Place> {
+  var places = points_at_fault(action, refusal).map(point => Place.point(point))
+  if action is :open(_, id) | :close(_, id) | :sign_on(_, id) | :sign_off(_, id) {
+    places.push(:permit(id))
+  }
+
+  places
+}
+
 fn points_at_fault(action: Action, refusal: Refusal) -> List<PointId> {
   if action is :lock(_, point) | :unlock(_, point) { return [point] }
   match refusal {
@@ -85,12 +126,25 @@ fn points_at_fault(action: Action, refusal: Refusal) -> List<PointId> {
   }
 }
 
+fn count_text(change: Change) -> Text {
+  match change.place {
+    :point(_) => change.count.with_noun("lock")
+    :permit(_) => change.count.with_noun("worker")
+  }
+}
+
 fn change_text(layout: Site, action: Action, change: Change) -> Text {
   match (change.event, action) {
     (:lock_on(worker), :hand_over(outgoing, _)) => "{worker} locks, taking over from {outgoing}"
     (:lock_off(worker), :hand_over(_, next)) => "{worker} unlocks, handing over to {next}"
     (:lock_on(worker), _) => "{worker} locks"
     (:lock_off(worker), _) => "{worker} unlocks"
+    (:signed_on(worker), :hand_over(last, _)) => "{worker} signs on, taking over from {last}"
+    (:signed_off(worker), :hand_over(_, next)) => "{worker} signs off, handing over to {next}"
+    (:signed_on(worker), _) => "{worker} signs on"
+    (:signed_off(worker), _) => "{worker} signs off"
+    (_, :open(worker, _)) if change.place is :permit(_) => "{worker} opens"
+    (_, :close(worker, _)) if change.place is :permit(_) => "{worker} closes"
     (:opened(permit), _) => "permit {layout.permits[permit].name} opens"
     (:closed(permit), _) => "permit {layout.permits[permit].name} closes"
   }
