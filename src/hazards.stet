@@ -1,9 +1,10 @@
 // Works out an order in which a step fails, without trying the orders, which are far too many.
 //
-// Until a step fails, a crew's locks depend only on how far that crew has got, and within a minute
-// each crew can have got anywhere. So if order 1 works, it shows all that a crew can do to a point,
-// and another order can only fail where crews meet at one point, in one of three ways: they use the
-// same permit, they need more holes than it has, or they leave it bare under an open permit.
+// Until a step fails, a crew's locks and who it has signed on depend only on how far that crew has
+// got, and within a minute each crew can have got anywhere. So if order 1 works, it shows all that
+// a crew can do to a point or a permit, and another order can only fail where crews meet at one. At
+// a point, they open or close the same permit, they need more holes than it has, or they leave it
+// bare under an open permit. At a permit, one opens or closes it while another signs on or off.
 import ./clock { Time }
 import ./desk { Event }
 import ./rehearsal { Entry, StepId }
@@ -14,7 +15,7 @@ import ./site { PermitId }
 // before anyone else acts in that minute.
 pub type Lead = List<StepId>
 
-// A line of one point's history.
+// A line of one point's history, or of one permit's sheet.
 data Mark { id: StepId, time: Time, event: Event }
 
 // Counts of the locks on a point and the open permits that cover it, or changes in those.
@@ -27,7 +28,8 @@ data Stop { step: StepId? = none, change: Tally = Tally {}, peak: Int = 0 }
 // `log` has to be that of order 1. If no step failed there, this returns a lead that makes one
 // fail, or none if every order works. Otherwise its answer is only a guess.
 pub fn find(plan: Script, log: [Entry]) -> Lead? {
-  for at, history in histories(plan, log) {
+  (histories, sheets) = marks_in(plan, log)
+  for at, history in histories {
     var start = Tally {}
     for minute in history.chunks_by(mark => mark.time) {
       crews = minute.chunks_by(mark => mark.id.crew).map(stops_of)
@@ -39,21 +41,32 @@ pub fn find(plan: Script, log: [Entry]) -> Lead? {
     }
   }
 
+  for sheet in sheets {
+    for minute in sheet.chunks_by(mark => mark.time) {
+      if signing_clash(minute) is some(lead) { return lead }
+    }
+  }
+
   none
 }
 
-fn histories(plan: Script, log: [Entry]) -> List<List<Mark>> {
-  var marks = List.filled(plan.site.points.size, List<Mark>())
+// Returns each point's marks, and each permit's.
+fn marks_in(plan: Script, log: [Entry]) -> (List<List<Mark>>, List<List<Mark>>) {
+  var histories = List.filled(plan.site.points.size, List<Mark>())
+  var sheets = List.filled(plan.site.permits.size, List<Mark>())
   for entry in log {
     :done(changes) = entry.outcome else continue
     time = plan.crews[entry.id.crew].steps[entry.id.step].time
     for change in changes {
-      :point(at) = change.place else continue
-      marks[at].push(Mark { id: entry.id, time, event: change.event })
+      mark = Mark { id: entry.id, time, event: change.event }
+      match change.place {
+        :point(point) => histories[point].push(mark)
+        :permit(permit) => sheets[Int(permit)].push(mark)
+      }
     }
   }
 
-  marks
+  (histories, sheets)
 }
 
 fn Tally.count(edit self, event: Event) {
@@ -82,8 +95,8 @@ fn stops_of(marks: [Mark]) -> List<Stop> {
   stops
 }
 
-// If two crews use a permit, the second's first use of it fails either straight after the first's,
-// where they both open it or both close it, or else before it.
+// If two crews open or close a permit, the second's first use of it fails either straight after the
+// first's, where they both open it or both close it, or else before it.
 fn permit_clash(minute: [Mark]) -> Lead? {
   var first_uses = Map<PermitId, Mark>()
   for mark in minute {
@@ -96,6 +109,15 @@ fn permit_clash(minute: [Mark]) -> Lead? {
   }
 
   none
+}
+
+// `permit_clash` has found nothing, so only one crew opens or closes this permit in the minute. If
+// it starts closed, another crew's first mark is a sign-on, which fails before the opening. If it
+// starts open, that crew either is on it and stops the closing, or can't sign on after it.
+fn signing_clash(minute: [Mark]) -> Lead? {
+  switching = try minute.first_where(mark => mark.event is :opened(_) | :closed(_))
+  signing = try minute.first_where(mark => mark.id.crew != switching.id.crew)
+  if switching.event is :opened(_) { [signing.id] } else { [switching.id, signing.id] }
 }
 
 // The other crews stop where they have the most locks on, and then one goes to its peak. Only one

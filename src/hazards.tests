@@ -75,3 +75,52 @@ test "two crews can't use one permit in the same minute" {
     "{start}18:00 ann closes pump\n{riggers}18:00 ed opens pump\n18:00 ed closes pump"
   ).first() == 10
 }
+
+// Each of these crews has its own lock on the breaker, and takes the steps at 18:00.
+fn crew_of(name: Str, steps: [Str], earlier: Str = "") -> Text {
+  lines = steps.map(step => "18:00 {name} {step} pump\n").join("")
+  "crew {name}\n06:00 shift {name}\n06:10 {name} locks breaker\n{earlier}\n{lines}"
+}
+
+test "nobody can sign on in a minute when another crew closes the permit and opens it again" {
+  expect failing_lines(
+    crew_of("ann", ["closes", "opens"], "07:00 ann opens pump")
+      + crew_of("ed", ["signs on", "signs off"])
+  ) == [13, 14]
+}
+
+test "that holds if the signer's crew is listed first, and if the closer has signed off first" {
+  expect failing_lines(
+    crew_of("ed", ["signs on", "signs off"]) + crew_of(
+      "ann",
+      ["signs off", "closes", "opens"],
+      "07:00 ann opens pump\n07:10 ann signs on pump",
+    )
+  ) == [7, 8]
+}
+
+// Returns what `find` makes of a script that works in order 1.
+fn lead_in(crews: Str) -> Lead? {
+  plan = script.parse("point breaker holes 3\npermit pump covers breaker\n{crews}")
+  run = rehearsal.rehearse(plan)
+  expect run.failures().is_empty()
+  find(plan, run.log)
+}
+
+test "a sign-on is led ahead of another crew's opening, and a closing ahead of a sign-off" {
+  expect lead_in(crew_of("ann", ["opens"]) + crew_of("ed", ["signs on"]))
+    == [StepId { crew: 1, step: 2 }]
+  expect lead_in(
+    crew_of("ed", ["signs off"], "08:00 ed signs on pump")
+      + crew_of("ann", ["closes"], "07:00 ann opens pump")
+  ) == [StepId { crew: 1, step: 3 }, StepId { crew: 0, step: 3 }]
+}
+
+test "crews can sign on and off an open permit together, and one crew can do it all in a minute" {
+  expect lead_in(
+    crew_of("ann", ["signs on", "signs off"], "07:00 ann opens pump")
+      + crew_of("ed", ["signs on", "signs off", "signs on"])
+  ) is none
+  expect lead_in(crew_of("ann", ["opens", "signs on", "signs off", "closes"]) + crew_of("ed", []))
+    is none
+}
