@@ -8,6 +8,9 @@ pub data Drawn { text: Text, procedure: Procedure }
 const point_names: List<Text> = ["valve#2", "breaker", "fuse"]
 const permit_names: List<Text> = ["pump", "motor"]
 
+// A script that signs is drawn apart, so that the other kind meets its own rules just as often.
+pub type Kind = locking | signing
+
 table Crew | workers: List<Text> {
   riggers  | ["ed", "flo", "di"]
   fitters  | ["bo", "ann", "cy"]
@@ -18,11 +21,11 @@ table Crew | workers: List<Text> {
 data Line { crew: Crew, minute: Int, words: Text, deeds: List<Deed>, roster: List<Text> }
 
 // A script that's still being drawn. `world` is how things stand after its lines, taken in turn.
-type Draft { crews: List<Crew>, world: World, lines: List<Line> = [], minute: Int }
+type Draft { kind: Kind, crews: List<Crew>, world: World, lines: List<Line> = [], minute: Int }
 
-pub fn draw(seed: u64) -> Drawn {
+pub fn draw(seed: u64, kind: Kind) -> Drawn {
   var rng = random.new(seed)
-  var draft = Draft.new(edit rng, pick(edit rng, [1, 2, 2, 3, 3]))
+  var draft = Draft.new(edit rng, kind, pick(edit rng, [1, 2, 2, 3, 3]))
   mistakes_in_ten = pick(edit rng, [0, 0, 1, 4])
   shared_in_ten = pick(edit rng, [0, 3, 7])
   for _ in 0..rng.below(40) {
@@ -38,9 +41,9 @@ pub fn draw(seed: u64) -> Drawn {
 
 // Draws a script with few enough orders to try them all. At most five of its steps are in the one
 // or two minutes that crews may share, and the steps after those can depend on how they went.
-pub fn draw_race(seed: u64) -> Drawn {
+pub fn draw_race(seed: u64, kind: Kind) -> Drawn {
   var rng = random.new(seed)
-  var draft = Draft.new(edit rng, pick(edit rng, [2, 3]))
+  var draft = Draft.new(edit rng, kind, pick(edit rng, [2, 3]))
   draft.add_quiet_lines(edit rng, 8)
   step_limits: List<List<Int>> = [[5], [5], [3, 2]]
   for step_limit in pick(edit rng, step_limits) {
@@ -61,9 +64,9 @@ pub fn draw_race(seed: u64) -> Drawn {
 
 // Draws a script with busy minutes, which works in orders 1 and 2. It works in every order but for
 // its last lines, so if it fails at all, it tends to be in few of them.
-pub fn draw_near_miss(seed: u64) -> Drawn {
+pub fn draw_near_miss(seed: u64, kind: Kind) -> Drawn {
   var rng = random.new(seed)
-  var draft = Draft.new(edit rng, pick(edit rng, [2, 2, 3]))
+  var draft = Draft.new(edit rng, kind, pick(edit rng, [2, 2, 3]))
   draft.add_quiet_lines(edit rng, 8)
   draft.minute += 1
   safe_tries = rng.below(16)
@@ -81,11 +84,36 @@ pub fn draw_near_miss(seed: u64) -> Drawn {
   write(edit rng, draft.world.layout, draft.crews, draft.lines)
 }
 
-fn Draft.new(edit rng: Rng, crew_count: Int) -> Draft {
-  Draft {
+fn Draft.new(edit rng: Rng, kind: Kind, crew_count: Int) -> Draft {
+  var draft = Draft {
+    kind,
     crews: copy Crew.all[..crew_count],
-    world: World { layout: draw_layout(edit rng) },
+    world: World { layout: draw_layout(edit rng, kind) },
     minute: pick(edit rng, [0, 360, 1435]),
+  }
+
+  if kind == :signing { draft.add_isolation(edit rng) }
+  draft
+}
+
+// Each crew comes on shift and locks what it can, since nobody could sign on without that.
+fn Draft.add_isolation(edit self, edit rng: Rng) {
+  for crew in copy @crews {
+    worker = pick(edit rng, crew.workers)
+    @add_if_allowed(crew, "shift {worker}", :arrive(worker), [worker])
+    for point in @world.layout.points.map(point => point.name) {
+      @add_if_allowed(crew, "{worker} locks {point}", :lock(worker, point), [worker])
+    }
+
+    permit = pick(edit rng, permit_names)
+    @add_if_allowed(crew, "{worker} opens {permit}", :open(worker, permit), [worker])
+    @minute += 1
+  }
+}
+
+fn Draft.add_if_allowed(edit self, crew: Crew, words: Str, deed: Deed, roster: [Text]) {
+  if take_steps(edit @world, [deed]) {
+    @lines.push(Line { crew, minute: @minute, words, deeds: [deed], roster: copy roster })
   }
 }
 
@@ -94,7 +122,7 @@ fn Draft.add_line(edit self, edit rng: Rng, mistakes_in_ten: Int) {
   earlier = @lines.filter(line => line.crew == crew)
   is_careless = rng.below(10) < mistakes_in_ten
   for _ in 0..10 {
-    line = draw_line(edit rng, @world.layout, crew, @minute, earlier)
+    line = draw_line(edit rng, @kind, @world.layout, crew, @minute, earlier)
     var next = copy @world
     if take_steps(edit next, line.deeds) or is_careless {
       @world = next
@@ -119,6 +147,8 @@ fn Draft.add_burst(edit self, edit rng: Rng) {
       :unlock(worker, point) => ("{worker} locks {point}", Deed.lock(worker, point))
       :open(worker, permit) => ("{worker} closes {permit}", Deed.close(worker, permit))
       :close(worker, permit) => ("{worker} opens {permit}", Deed.open(worker, permit))
+      :sign_on(worker, permit) => ("{worker} signs off {permit}", Deed.sign_off(worker, permit))
+      :sign_off(worker, permit) => ("{worker} signs on {permit}", Deed.sign_on(worker, permit))
       :arrive(_) | :leave(_) | :hand_over(_, _) => continue
     }
 
@@ -145,10 +175,11 @@ fn pick_some(edit rng: Rng, names: [Text]) -> List<Text> {
   shuffled
 }
 
-fn draw_layout(edit rng: Rng) -> Layout {
+fn draw_layout(edit rng: Rng, kind: Kind) -> Layout {
+  holes = if kind == :signing { [2, 3, 4, 9, 9] } else { [1, 2, 2, 3, 9] }
   points = pick_some(edit rng, point_names)
   Layout {
-    points: points.map(name => Point { name, holes: pick(edit rng, [1, 2, 2, 3, 9]) }),
+    points: points.map(name => Point { name, holes: pick(edit rng, holes) }),
     permits: permit_names.map(name => Permit { name, covers: pick_some(edit rng, points) }),
   }
 }
@@ -164,7 +195,14 @@ fn take_steps(edit world: World, deeds: [Deed]) -> Bool {
 }
 
 // `earlier` has the crew's lines so far.
-fn draw_line(edit rng: Rng, layout: Layout, crew: Crew, minute: Int, earlier: [Line]) -> Line {
+fn draw_line(
+  edit rng: Rng,
+  kind: Kind,
+  layout: Layout,
+  crew: Crew,
+  minute: Int,
+  earlier: [Line],
+) -> Line {
   roster = copy earlier.last()?.roster else []
   known = crew.workers.filter(worker => earlier.any(line => line.roster.has(worker)))
   if known.is_empty() or rng.below(5) == 0 {
@@ -172,13 +210,25 @@ fn draw_line(edit rng: Rng, layout: Layout, crew: Crew, minute: Int, earlier: [L
   }
 
   worker = pick(edit rng, known)
-  verb = pick(edit rng, ["locks", "locks", "unlocks", "unlocks", "opens", "opens", "closes"])
-  choices = if verb is "opens" | "closes" { permit_names } else { layout.points.map(it => it.name) }
+  var verbs: List<Str> = ["locks", "locks", "unlocks", "unlocks", "opens", "opens", "closes"]
+  if kind == :signing {
+    verbs.extend(["closes", "signs on", "signs on", "signs on", "signs off"])
+  }
+
+  verb = pick(edit rng, verbs)
+  choices = if verb is "locks" | "unlocks" {
+    layout.points.map(it => it.name)
+  } else {
+    permit_names
+  }
+
   targets = List.filled_by(pick(edit rng, [1, 1, 2]), _ => pick(edit rng, choices))
   deeds = targets.map(target => match verb {
     "locks" => Deed.lock(worker, target)
     "unlocks" => Deed.unlock(worker, target)
     "opens" => Deed.open(worker, target)
+    "signs on" => Deed.sign_on(worker, target)
+    "signs off" => Deed.sign_off(worker, target)
     else => Deed.close(worker, target)
   })
 
@@ -243,14 +293,17 @@ fn write(edit rng: Rng, layout: Layout, crews: [Crew], lines: [Line]) -> Drawn {
   Drawn { text: text.join(line_end) + pick(edit rng, ["", line_end]), procedure }
 }
 
-// Without this, the tests that draw scripts could pass and never reach a rule.
-test "drawn scripts meet every refusal, and some are sound or only fail in another order" {
-  outputs = List.filled_by(100, seed => {
-    procedure = draw(u64(seed)).procedure
+fn drawn_outputs(kind: Kind) -> List<model.Output> {
+  List.filled_by(100, seed => {
+    procedure = draw(u64(seed), kind).procedure
     runs = procedure.fixed_orders().map(order => procedure.run(order))
     procedure.output(runs[0], runs)
   })
+}
 
+// Without this, the tests that draw scripts could pass and never reach a rule.
+test "drawn scripts meet every refusal, and some are sound or only fail in another order" {
+  outputs = drawn_outputs(:locking)
   for words in [
     "isn't on shift",
     "they already have a lock on it",
@@ -271,22 +324,40 @@ test "drawn scripts meet every refusal, and some are sound or only fail in anoth
   expect unflagged.any(output => output.exit_code == 0 and output.stdout.contains("taking over"))
 }
 
+test "drawn scripts that sign meet each of its refusals, and hand permits over" {
+  outputs = drawn_outputs(:signing)
+  for words in [
+    "can't sign on to pump: it isn't open",
+    "they're already signed on",
+    "they have no lock on",
+    "they aren't signed on",
+    "they're signed on to",
+    "it's still in use by",
+    "signs on, taking over from",
+    "2 workers",
+  ] {
+    expect outputs.any(output => output.stdout.contains(words))
+  }
+}
+
 test "some drawn races have a step that fails in neither order 1 nor order 2, but in another" {
+  kind = each(Kind.all)
   expect any seed in 0..100 {
-    procedure = draw_race(u64(seed)).procedure
+    procedure = draw_race(u64(seed), kind).procedure
     procedure.failing_in(procedure.all_orders()) != procedure.failing_in(procedure.fixed_orders())
   }
 }
 
 test "the model's two ways of trying every order agree" (seed: u64) {
-  procedure = draw_race(seed).procedure
+  procedure = draw_race(seed, each(Kind.all)).procedure
   expect procedure.can_fail() == not procedure.failing_in(procedure.all_orders()).is_empty()
 }
 
 test "about half of the drawn near misses can fail" {
+  kind = each(Kind.all)
   expect 15
     <= List
       .filled_by(50, seed => u64(seed))
-      .count(seed => draw_near_miss(seed).procedure.can_fail())
+      .count(seed => draw_near_miss(seed, kind).procedure.can_fail())
     <= 35
 }

@@ -228,7 +228,7 @@ fn expect_output(script_text: Str, arguments: Str, expected: model.Output) {
 }
 
 test "a drawn script gets the model's report and exit code" (seed: u64) with scenarios {
-  drawn.Drawn { text, procedure } = drawn.draw(seed)
+  drawn.Drawn { text, procedure } = drawn.draw(seed, each(drawn.Kind.all))
   runs = procedure.fixed_orders().map(order => procedure.run(order))
   with_tool(() => {
     for order in 1..=2 {
@@ -242,7 +242,7 @@ test "a drawn script gets the model's report and exit code" (seed: u64) with sce
 
 test "a drawn script that's cut off after any line is judged by the steps that are left" (seed: u64)
     with scenarios {
-  drawn.Drawn { text, procedure } = drawn.draw_race(seed)
+  drawn.Drawn { text, procedure } = drawn.draw_race(seed, each(drawn.Kind.all))
   lines = text.lines()
   with_tool(() => {
     for kept in 0..lines.size {
@@ -257,9 +257,10 @@ test "a drawn script that's cut off after any line is judged by the steps that a
 // The seeds are fixed, since a quick run would draw too few to meet a rare order.
 test "a drawn script passes only if it works in every order" with scenarios {
   set_time_limit(120s)
+  kind = each(drawn.Kind.all)
   with_tool(() => {
     for seed in 0..100 {
-      drawn.Drawn { text, procedure } = drawn.draw_near_miss(u64(seed))
+      drawn.Drawn { text, procedure } = drawn.draw_near_miss(u64(seed), kind)
       exit_code: u8 = if procedure.can_fail() { 1 } else { 0 }
       expect (text, run_command("", input: text).exit_code) == (text, exit_code)
     }
@@ -272,7 +273,7 @@ test "each order that a report names is the first to give that failure under --o
   seed: u64,
   shown_order: u8,
 ) with scenarios {
-  drawn.Drawn { text, procedure } = drawn.draw_race(seed)
+  drawn.Drawn { text, procedure } = drawn.draw_race(seed, each(drawn.Kind.all))
   possible = procedure.all_orders().map(order => procedure.run(order))
   with_tool(() => {
     runs = List.filled_by(25, at => {

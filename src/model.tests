@@ -13,6 +13,8 @@ pub type Deed =
   | unlock(Text, Text)
   | open(Text, Text)
   | close(Text, Text)
+  | sign_on(Text, Text)
+  | sign_off(Text, Text)
   | hand_over(Text, Text)
 
 // `minute` counts from the start of day 1.
@@ -24,6 +26,7 @@ pub data World {
   here: Set<Text> = Set(),
   locks: Set<(Text, Text)> = Set(),
   open_permits: Set<Text> = Set(),
+  signed: Set<(Text, Text)> = Set(),
 }
 
 fn World.tags_on(self, point: Text) -> List<Text> {
@@ -32,6 +35,14 @@ fn World.tags_on(self, point: Text) -> List<Text> {
 
 fn World.held_by(self, worker: Text) -> List<Text> {
   @layout.points.map(point => point.name).filter(point => @locks.has((worker, point)))
+}
+
+fn World.workers_on(self, permit: Text) -> List<Text> {
+  @signed.filter(((_, on)) => on == permit).map(((worker, _)) => worker).sorted()
+}
+
+fn World.permits_of(self, worker: Text) -> List<Text> {
+  @layout.permits.map(permit => permit.name).filter(permit => @signed.has((worker, permit)))
 }
 
 fn World.is_full(self, name: Text) -> Bool {
@@ -50,6 +61,9 @@ fn World.is_safe(self) -> Bool {
   @active().all(permit => @covered_by(permit).all(point => not @tags_on(point).is_empty()))
     and @layout.points.all(point => @tags_on(point.name).size <= point.holes)
     and @locks.all(((worker, _)) => @here.has(worker))
+    and @signed.all(((worker, permit)) => {
+      @open_permits.has(permit) and @covered_by(permit).all(point => @locks.has((worker, point)))
+    })
 }
 
 // `points` are those whose histories show the failure.
@@ -77,6 +91,7 @@ pub fn World.objection(self, deed: Deed) -> Objection? {
       else object_if(@is_full(point), "its hasp is full", [point])
     :unlock(worker, point) => @absence(worker, [point])
       else object_if(not @locks.has((worker, point)), "no lock on it carries their tag", [point])
+      else @objection_to_working(worker, point)
       else @objection_to_last_lock(point)
     :open(worker, permit) => {
       bare = @covered_by(permit).filter(point => @tags_on(point).is_empty())
@@ -84,13 +99,31 @@ pub fn World.objection(self, deed: Deed) -> Objection? {
         else object_if(@open_permits.has(permit), "it's already open")
         else object_to_any(bare, "there's no lock on")
     }
-    :close(worker, permit) =>
-      @absence(worker) else object_if(not @open_permits.has(permit), "it isn't open")
+    :close(worker, permit) => {
+      users = @workers_on(permit)
+      @absence(worker)
+        else object_if(not @open_permits.has(permit), "it isn't open")
+        else object_if(not users.is_empty(), "it's still in use by {users.join(", ")}")
+    }
+    :sign_on(worker, permit) => {
+      lacking = @covered_by(permit).filter(point => not @locks.has((worker, point)))
+      @absence(worker)
+        else object_if(not @open_permits.has(permit), "it isn't open")
+        else object_if(@signed.has((worker, permit)), "they're already signed on")
+        else object_to_any(lacking, "they have no lock on")
+    }
+    :sign_off(worker, permit) =>
+      @absence(worker) else object_if(not @signed.has((worker, permit)), "they aren't signed on")
     :hand_over(from, to) => {
       full = @held_by(from).filter(point => not @locks.has((to, point)) and @is_full(point))
       @absence(from) else @absence(to) else object_to_any(full, "there's no free hole on")
     }
   }
+}
+
+fn World.objection_to_working(self, worker: Text, point: Text) -> Objection? {
+  permits = @permits_of(worker).filter(permit => @covered_by(permit).has(point))
+  Objection { reason: "they're signed on to {try permits.first()}", points: [point] }
 }
 
 fn World.objection_to_last_lock(self, point: Text) -> Objection? {
@@ -99,10 +132,12 @@ fn World.objection_to_last_lock(self, point: Text) -> Objection? {
   object_if(@tags_on(point).size == 1, "it's the last lock, and permit {permit} is open", [point])
 }
 
-// A line of one point's history, apart from its time.
-pub data Row { point: Text, state: Text, what: Text }
+pub type Page = history(point: Text) | sheet(permit: Text)
 
-// Takes a step that has no objection. No lock that goes on or comes off may leave the site unsafe.
+// A line of one point's history or one permit's sheet, apart from its time.
+pub data Row { page: Page, state: Text, what: Text }
+
+// Takes a step that has no objection. No part of it may leave the site unsafe.
 pub fn World.apply(edit self, deed: Deed) -> List<Row> {
   var rows = List<Row>()
   match deed {
@@ -116,20 +151,42 @@ pub fn World.apply(edit self, deed: Deed) -> List<Row> {
       @locks.swap_remove((worker, point))
       rows.push(@row(point, "{worker} unlocks"))
     }
-    :open(_, permit) => {
+    :open(worker, permit) => {
       @open_permits.add(permit)
       rows = @covered_by(permit).map(point => @row(point, "permit {permit} opens"))
+      rows.push(@sheet_row(permit, "{worker} opens"))
     }
-    :close(_, permit) => {
+    :close(worker, permit) => {
       @open_permits.swap_remove(permit)
       rows = @covered_by(permit).map(point => @row(point, "permit {permit} closes"))
+      rows.push(@sheet_row(permit, "{worker} closes"))
+    }
+    :sign_on(worker, permit) => {
+      @signed.add((worker, permit))
+      rows.push(@sheet_row(permit, "{worker} signs on"))
+    }
+    :sign_off(worker, permit) => {
+      @signed.swap_remove((worker, permit))
+      rows.push(@sheet_row(permit, "{worker} signs off"))
     }
     :hand_over(from, to) => {
       for point in @held_by(from) {
         if @locks.add((to, point)) {
           rows.push(@row(point, "{to} locks, taking over from {from}"))
         }
+      }
 
+      for permit in @permits_of(from) {
+        if @signed.add((to, permit)) {
+          rows.push(@sheet_row(permit, "{to} signs on, taking over from {from}"))
+        }
+
+        expect @is_safe()
+        @signed.swap_remove((from, permit))
+        rows.push(@sheet_row(permit, "{from} signs off, handing over to {to}"))
+      }
+
+      for point in @held_by(from) {
         expect @is_safe()
         @locks.swap_remove((from, point))
         rows.push(@row(point, "{from} unlocks, handing over to {to}"))
@@ -144,7 +201,11 @@ pub fn World.apply(edit self, deed: Deed) -> List<Row> {
 }
 
 fn World.row(self, point: Text, what: Str) -> Row {
-  Row { point, state: counted(@tags_on(point).size, "lock"), what }
+  Row { page: :history(point), state: counted(@tags_on(point).size, "lock"), what }
+}
+
+fn World.sheet_row(self, permit: Text, what: Str) -> Row {
+  Row { page: :sheet(permit), state: counted(@workers_on(permit).size, "worker"), what }
 }
 
 fn counted(count: Int, noun: Str) -> Text {
@@ -165,6 +226,8 @@ fn attempt(deed: Deed) -> Text {
     :unlock(worker, point) => "{worker} can't unlock {point}"
     :open(worker, permit) => "{worker} can't open {permit}"
     :close(worker, permit) => "{worker} can't close {permit}"
+    :sign_on(worker, permit) => "{worker} can't sign on to {permit}"
+    :sign_off(worker, permit) => "{worker} can't sign off {permit}"
     :hand_over(from, to) => "{from} can't hand over to {to}"
   }
 }
@@ -234,6 +297,12 @@ fn Procedure.has_shared_minute(self) -> Bool {
   steps.any(one => steps.any(other => one.crew != other.crew and one.minute == other.minute))
 }
 
+fn Procedure.is_signed_for(self, permit: Text) -> Bool {
+  @crews.flat_map(steps => steps).any(step => {
+    step.deed is :sign_on(_, name) | :sign_off(_, name) and name == permit
+  })
+}
+
 // `report` stops before the search of other orders. `failures` has the words for each failed step.
 pub data Run { report: Text, failures: Map<(Int, Int), Text> }
 
@@ -246,7 +315,12 @@ pub fn Procedure.run(self, order: Sequence) -> Run {
     if world.objection(deed) is some(objection) {
       failures[id] = "line {line_number}, {time}, crew {crew}: {attempt(deed)}: {objection.reason}"
       what = "{attempt(deed)} (line {line_number})"
-      for point in objection.points { rows.push((time, Row { point, state: "FAILED", what })) }
+      var pages = objection.points.map(point => Page.history(point))
+      if deed is :open(_, name) | :close(_, name) | :sign_on(_, name) | :sign_off(_, name) {
+        pages.push(:sheet(name))
+      }
+
+      for page in pages { rows.push((time, Row { page, state: "FAILED", what })) }
     } else {
       for row in world.apply(deed) { rows.push((time, row)) }
     }
@@ -254,7 +328,11 @@ pub fn Procedure.run(self, order: Sequence) -> Run {
 
   var report = ""
   for point in @layout.points {
-    report.add(world.history(point, rows.filter(((_, row)) => row.point == point.name)))
+    report.add(world.history(point, rows.filter(((_, row)) => row.page == :history(point.name))))
+  }
+
+  for permit in @layout.permits.map(permit => permit.name).filter(name => @is_signed_for(name)) {
+    report.add(world.sheet(permit, rows.filter(((_, row)) => row.page == :sheet(permit))))
   }
 
   still_open = world.active()
@@ -280,15 +358,28 @@ pub fn Procedure.failing_in(self, orders: [Sequence]) -> Set<(Int, Int)> {
 fn World.history(self, point: Point, rows: [(Text, Row)]) -> Text {
   var text = "{point.name} ({counted(point.holes, "hole")})\n"
   if rows.is_empty() { text.add("  Never locked.\n") }
+  text.add(lined_up(rows))
+  tags = @tags_on(point.name)
+  if not tags.is_empty() { text.add("  Still locked by {tags.join(", ")}.\n") }
+  text + "\n"
+}
+
+fn World.sheet(self, permit: Text, rows: [(Text, Row)]) -> Text {
+  var text = "permit {permit}\n{lined_up(rows)}"
+  users = @workers_on(permit)
+  if not users.is_empty() { text.add("  Still in use by {users.join(", ")}.\n") }
+  text + "\n"
+}
+
+fn lined_up(rows: [(Text, Row)]) -> Text {
+  var text = ""
   time_width = rows.map(((time, _)) => time.size).max() else 0
   state_width = rows.map(((_, row)) => row.state.size).max() else 0
   for (time, row) in rows {
     text.add("  {time.pad_end(time_width)}  {row.state.pad_end(state_width)}  {row.what}\n")
   }
 
-  tags = @tags_on(point.name)
-  if not tags.is_empty() { text.add("  Still locked by {tags.join(", ")}.\n") }
-  text + "\n"
+  text
 }
 
 pub data Output { stdout: Text = "", stderr: Text = "", exit_code: u8 }

@@ -1,4 +1,4 @@
-import ./drawn { Drawn }
+import ./drawn { Drawn, Kind }
 
 // Returns the line and the first failing order of each race, or none if there was no search.
 fn races_in(text: Str, order_count: Order) -> List<(Int, Int)>? {
@@ -72,7 +72,7 @@ fn position(id: StepId) -> (Int, Int) { (id.crew, id.step) }
 const enough_orders = 700
 
 test "the shuffles reach every order of a small script, and no other" (seed: u64) {
-  Drawn { text, procedure } = drawn.draw_race(seed)
+  Drawn { text, procedure } = drawn.draw_race(seed, each(Kind.all))
   plan = script.parse(text)
   reached = List.filled_by(enough_orders, at => {
     rehearsal.rehearse(plan, at + 1).log.map(entry => position(entry.id))
@@ -82,7 +82,7 @@ test "the shuffles reach every order of a small script, and no other" (seed: u64
 }
 
 test "a long search flags just the steps that fail in some order" (seed: u64, shown_order: Order) {
-  Drawn { text, procedure } = drawn.draw_race(seed)
+  Drawn { text, procedure } = drawn.draw_race(seed, each(Kind.all))
   plan = script.parse(text)
   shown = rehearsal.rehearse(plan, shown_order)
   found = search(plan, shown, enough_orders)?.races else Map()
@@ -98,7 +98,8 @@ fn is_flagged(plan: Script, order_count: Order) -> Bool {
 }
 
 test "three tries flag a script if any order of it fails" (seed: u64) {
-  for Drawn { text, procedure } in [drawn.draw_near_miss(seed), drawn.draw_race(seed)] {
+  kind = each(Kind.all)
+  for Drawn { text, procedure } in [drawn.draw_near_miss(seed, kind), drawn.draw_race(seed, kind)] {
     expect (text, is_flagged(script.parse(text), 3)) == (text, procedure.can_fail())
   }
 }

@@ -147,7 +147,7 @@ fn steps_in(text: Str) -> List<List<(Time, Action)>>? {
 const other_breaks: List<Text> = ["\r", "\u{b}", "\u{c}", "\u{85}", "\u{2028}", "\u{2029}"]
 
 test "however a line ends, the script keeps all of its steps or is refused" (seed: u64) {
-  text = drawn.draw(seed).text
+  text = drawn.draw(seed, each(drawn.Kind.all)).text
   lines = text.lines()
   expected = steps_in(text)
   for at in 1..lines.size {
@@ -159,7 +159,7 @@ test "however a line ends, the script keeps all of its steps or is refused" (see
 }
 
 test "a # before any word comments out the rest of its line, or the script is refused" (seed: u64) {
-  text = drawn.draw(seed).text
+  text = drawn.draw(seed, each(drawn.Kind.all)).text
   for at in 1..text.size {
     if text[at - 1] is not ' ' | '\t' | '\n' | ',' { continue }
     line_end = at + text[at..].find_or_end('\n')
