@@ -324,7 +324,7 @@ pub fn Site.sign_on(edit self, worker: Worker, id: PermitId) fails Refusal {
   }
 
   claim if fails { identical(self, old self) } else { @permits[id].workers.has(worker) }
-  claim same_workers_but_one(before, @permits[id], worker)
+  claim if succeeds { same_workers_but_one(before, @permits[id], worker) }
   claim same_permits_but_one(old self, self, id)
   claim identical(@points, old @points)
 
@@ -350,7 +350,7 @@ pub fn Site.sign_off(edit self, worker: Worker, id: PermitId) fails Refusal {
   claim if fails { identical(self, old self) } else { not @permits[id].workers.has(worker) }
 
   // Nobody else is signed off.
-  claim same_workers_but_one(before, @permits[id], worker)
+  claim if succeeds { same_workers_but_one(before, @permits[id], worker) }
   claim same_permits_but_one(old self, self, id)
   claim identical(@points, old @points)
 
@@ -575,6 +575,18 @@ fn set_signed(edit permits: [Permit], positions: Set<Size>, worker: Worker, is_s
   }
 
   for at in positions {
+    invariant same_but_workers(old permits, permits)
+    invariant every position, before in old permits {
+      every other: Worker {
+        permits[position].workers.has(other)
+          == if other == worker and positions.has(position) and not _rest.has(position) {
+            is_signed
+          } else {
+            before.workers.has(other)
+          }
+      }
+    }
+
     if is_signed {
       permits[at].workers.add(worker)
     } else {
@@ -589,17 +601,23 @@ fn Site.active_permit_on(self, point: PointId) -> PermitId? {
 
 // Returns the first permit that covers the point and that the worker is signed on to.
 fn Site.signed_permit_on(self, point: PointId, worker: Worker) -> PermitId? {
-  signed = @on_shift[worker].permits
-  needing = @needed_by[point]
-
-  // Either set may be huge, so this goes through the smaller.
-  both = if signed.size < needing.size {
-    signed.filter(at => needing.has(at))
-  } else {
-    needing.filter(at => signed.has(at))
+  claim match result {
+    some(id) => is_first_worked_at(self, id, worker, point)
+    none => every permit in @permits { not works_at(permit, worker, point) }
   }
 
-  PermitId.at(@permits, try both.keys().min())
+  PermitId.at(@permits, try least_in_both(@on_shift[worker].permits, @needed_by[point]))
+}
+
+// Either set may be huge, so this goes through the smaller.
+fn least_in_both(a: Set<Size>, b: Set<Size>) -> Size? {
+  claim if result is some(least) { a.has(least) and b.has(least) }
+  claim every at in a {
+    if b.has(at) { result is some(least) and least <= at }
+  }
+
+  both = if a.size < b.size { a.filter(at => b.has(at)) } else { b.filter(at => a.has(at)) }
+  both.keys().min()
 }
 
 fn Site.check_on_shift(self, worker: Worker) {
