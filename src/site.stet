@@ -575,7 +575,6 @@ fn set_signed(edit permits: [Permit], positions: Set<Size>, worker: Worker, is_s
   }
 
   for at in positions {
-    invariant same_but_workers(old permits, permits)
     invariant every position, before in old permits {
       every other: Worker {
         permits[position].workers.has(other)
