@@ -45,4 +45,34 @@ rehearse "many crews, on one hasp in one minute" '
   print "point p holes " n
   for (i = 0; i < n / 3; i++) print "crew c" i "\n06:00 shift w" i "\n07:00 w" i " locks p"'
 
+rehearse "one worker on many permits, who unlocks other points and then hands over" '
+  for (i = 0; i < n; i++) print "point p" i " holes 2\npermit j" i " covers p" i
+  print "point q holes 1\ncrew c\n06:00 shift w"
+  for (i = 0; i < n; i++) print "07:00 w locks p" i "\n07:00 w opens j" i "\n07:00 w signs on j" i
+  for (i = 0; i < n; i++) print "08:00 w locks q\n08:00 w unlocks q"
+  print "18:00 shift v for w"'
+
+rehearse "many open permits on one point, which a worker who is on another keeps unlocking" '
+  print "point p holes 2\npoint q holes 1\npermit k covers q"
+  for (i = 0; i < n; i++) print "permit j" i " covers p"
+  print "crew c\n06:00 shift v, w\n06:10 v locks p"
+  print "06:10 w locks q\n06:10 w opens k\n06:10 w signs on k"
+  for (i = 0; i < n; i++) print "07:00 v opens j" i "\n07:00 w locks p\n07:00 w unlocks p"'
+
+rehearse "many workers on one permit, who all hand over to one" '
+  print "point p holes " n + 1 "\npermit j covers p"
+  printf "crew c\n06:00 shift w"
+  for (i = 0; i < n; i++) printf ", w" i
+  printf "\n06:10 w locks p\n06:10 w opens j"
+  for (i = 0; i < n; i++) printf "\n07:00 w" i " locks p\n07:00 w" i " signs on j"
+  printf "\n18:00 shift w"
+  for (i = 0; i < n; i++) printf ", w for w" i'
+
+rehearse "many crews, who sign on to one permit in one minute" '
+  print "point p holes " n "\npermit j covers p"
+  print "crew c\n05:00 shift w\n05:00 w locks p\n05:00 w opens j"
+  for (i = 0; i < n / 3; i++) {
+    print "crew c" i "\n06:00 shift w" i "\n07:00 w" i " locks p\n07:00 w" i " signs on j"
+  }'
+
 exit $status
