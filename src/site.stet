@@ -398,8 +398,12 @@ pub fn Site.hand_over(edit self, outgoing: Worker, replacement: Worker) -> Hando
   claim same_but_workers(old @permits, @permits)
 
   applied = @lock_counts(@begin_handover(outgoing, replacement))
-  signed_on = @worker_counts(@sign_on_replacement(outgoing, replacement))
-  signed_off = @worker_counts(@sign_off_outgoing(outgoing, replacement))
+  var signed_on = List<WorkerCount>(), signed_off = List<WorkerCount>()
+  if not @on_shift[outgoing].permits.is_empty() {  // This test only saves time.
+    signed_on = @worker_counts(@sign_on_replacement(outgoing, replacement))
+    signed_off = @worker_counts(@sign_off_outgoing(outgoing, replacement))
+  }
+
   removed = @lock_counts(@finish_handover(outgoing, replacement))
   Handover { applied, signed_on, signed_off, removed }
 }
