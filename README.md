@@ -1,6 +1,6 @@
 # lockout
 
-Rehearses a lockout procedure before a maintenance shutdown. It runs every crew in a script at once, on a simulated clock, prints each isolation point's lock history, and flags each step that would have failed.
+Rehearses a lockout procedure before a maintenance shutdown. It runs every crew in a script at once, on a simulated clock, prints each isolation point's lock history and who signed on to each permit, and flags each step that would have failed.
 
 Build it with `stet release -o out/lockout`.
 
@@ -69,32 +69,78 @@ A script that was cut off after some of its steps can't be told from one that co
 | `HH:MM shift ends` | The whole crew goes off shift, except a worker who was kept back. |
 | `HH:MM ann locks POINT...` or `unlocks` | ann applies or removes her own lock, at each point in turn. |
 | `HH:MM ann opens PERMIT...` or `closes` | Work under each permit begins or ends. |
+| `HH:MM ann signs on PERMIT...` or `signs off` | ann starts or stops working under each permit in turn. |
 
 A worker whose handover or departure was refused is kept back. They stay on shift until a `shift` line names them again, so that the fault is reported once. That line can hand them over, or put them on the new shift, which they then leave like anyone else.
 
 A name is one word, with no commas and no `#` at its start, and its case matters. It has to be declared, or be in a `shift` line, before it's used. A word that starts with `#` begins a comment. A script is UTF-8, and its lines end in LF or CR LF.
+
+## Signing on and off
+Signing on says who has their hands in the machine. A worker can only sign on to a permit that's open, and needs their own lock on each of its points. Until they sign off, they can't take those locks off or go off shift, and nobody can close the permit, not even they. Workers of any crews may share a permit, and one worker may be on several. Opening a permit signs nobody on, and an open permit may have nobody on it.
+
+A handover carries the outgoing worker's permits too, in the same step. The replacement's locks go on, the replacement signs on wherever they aren't on already, the outgoing worker signs off, and then their locks come off. If it's refused, the outgoing worker is still signed on.
+
+```
+point breaker holes 3
+permit seal covers breaker
+
+crew operations
+  05:30 shift olga
+  05:40 olga locks breaker
+  06:30 olga opens seal
+  19:00 olga closes seal  # cy is still at work.
+
+crew fitters
+  06:00 shift ann
+  06:10 ann locks breaker
+  06:35 ann signs on seal
+  18:00 shift cy for ann
+```
+
+Each permit that a `signs` line names gets a sheet, after the points' histories. It counts the workers who are signed on after each row. This script's report ends:
+
+```
+permit seal
+  day 1 06:30  0 workers  olga opens
+  day 1 06:35  1 worker   ann signs on
+  day 1 18:00  2 workers  cy signs on, taking over from ann
+  day 1 18:00  1 worker   ann signs off, handing over to cy
+  day 1 19:00  FAILED     olga can't close seal (line 8)
+  Still in use by cy.
+
+Permits still open: seal
+
+1 of 9 steps would have failed:
+  line 8, day 1 19:00, crew operations: olga can't close seal: it's still in use by cy
+```
+
+A sheet shows every failed attempt to open, close, sign on to or sign off its permit. A sign-on that fails for missing locks is also shown in those points' histories. It isn't a failure to be signed on still when the script ends.
 
 ## Crews that act in the same minute
 A procedure may work only if one crew happens to go first. So when crews share a minute, the script is rehearsed in 20 orders, and a step that fails in any of them is flagged, with that order's number. Order 1 takes the crews as they're listed, order 2 takes them in reverse, and the rest shuffle their steps together, with every order equally likely. The same script and options always give the same report.
 
 Order 3 isn't left to chance. If order 1 works, lockout works out whether any order at all makes a step fail, and steers order 3 into that failure. So a script only passes if it works in every order. A script that fails may have more faults than are listed, so mend those and rehearse it again.
 
+Crews can sign on to and off an open permit in the same minute. But if one crew opens or closes a permit in the minute when another signs on or off it, some order fails.
+
 - `--order N` prints the history for order N, in place of order 1.
 - `--tries N` tries orders 1 to N. More tries may list more of a failing script's faults at once. With fewer than 3, a script that can fail may pass.
 
 ## What's proved, and what's tested
-Proved, before and after every step, and between a handover's two halves:
+Proved, before and after every step, and between a handover's stages:
 - A point that an open permit covers has at least one lock.
+- Whoever is signed on to a permit has their own lock on every point that it covers, and it's open.
 - No hasp holds more locks than it has holes.
 - Every lock belongs to a worker who is on shift.
 
 Proved of each step on the site:
 - Locking and unlocking put on or take off that worker's lock, and no other.
-- A handover moves all of the outgoing worker's locks to the replacement and touches nobody else's, or else changes nothing. The replacement's locks are all on before any come off, which is also checked at run time.
+- Signing on or off adds or removes that worker on that permit, and nobody else.
+- A handover moves all of the outgoing worker's locks and permits to the replacement and touches nobody else's, or else changes nothing. The replacement's locks are all on before any come off, which is also checked at run time. The replacement is on all of the permits before the outgoing worker signs off any.
 - A refused step changes nothing, and each kind of step is refused in just the cases that NOTES.md lists.
-- A refusal gives the first of those reasons that applies. Where it lists points, they're all of those at fault and no others. For a last lock, it names the first open permit that covers the point.
-- Only locking, unlocking and handing over change the locks. Only opening or closing a permit changes whether it's open. A worker comes on or goes off shift only by their own arrival, departure or handover.
-- A site starts empty, a new point has no locks, and a new permit is closed. Adding one leaves the locks, the other permits and the shift alone.
+- A refusal gives the first of those reasons that applies. Where it lists points, they're all of those at fault and no others. For a last lock, it names the first open permit that covers the point, and for a worker who is signed on, the first of their permits that does. For a permit in use, it names everyone who is on it, sorted.
+- Only locking, unlocking and handing over change the locks. Only opening or closing a permit changes whether it's open. Only signing and handing over change who is signed on. A worker comes on or goes off shift only by their own arrival, departure or handover.
+- A site starts empty, a new point has no locks, and a new permit is closed, with nobody on it. Adding one leaves the locks, the other permits and the shift alone.
 
 Proved of the desk, which is the only code that changes the site during a rehearsal:
 - It passes each step that it's given to the site just once, with the same workers, point or permit, and refuses it if and only if the site does.
@@ -102,11 +148,11 @@ Proved of the desk, which is the only code that changes the site during a rehear
 Proved of the exit code:
 - A rehearsal only gets exit code 0 if it recorded at least one step, none of its steps is recorded as refused, and the search of other orders reported no failure.
 
-The proofs don't cover how a script's steps reach the desk, how its answers are recorded, or the search. They also don't rule out a panic, as from a point or a permit that the site doesn't have. Reading the script refuses those, which is only tested.
+The proofs don't cover how a script's steps reach the desk, how its answers are recorded, or the search. They also don't rule out a panic, as from a point or a permit that the site doesn't have, or a permit that covers no point. Reading the script refuses those, which is only tested.
 
 Only tested:
-- That crews who act at once get the answers and counts of locks of some sequential order of their steps, and never see a handover half done.
-- Reading the script, giving each of its steps to the desk in order of time, the history, putting a refusal into words, that a sound script passes, and the other exit codes. Scripts of up to three crews and three points are drawn at random, some of them cut off after each line in turn, and the command's whole output is compared with a plain model's (src/model.tests).
+- That crews who act at once get the answers and counts of locks and workers of some sequential order of their steps, and never see a handover half done.
+- Reading the script, giving each of its steps to the desk in order of time, the histories and sheets, putting a refusal into words, that a sound script passes, and the other exit codes. Scripts of up to three crews and three points are drawn at random, with and without signing, some of them cut off after each line in turn, and the command's whole output is compared with a plain model's (src/model.tests).
 - The search of other orders, on drawn scripts with up to five steps in shared minutes. There 700 tries reach every order, and flag just the steps that fail in one. Each order that a report names is the first to give that failure under `--order`.
 - That a script only passes if it works in every order. Drawn scripts of up to three crews, with busy minutes, are compared with a model that follows all of their orders.
-- Size: two weeks of 200 crews and 2,000 points, which is 62,800 steps, take under 3 seconds for all 20 orders. Scripts with 150,000 points, permits or workers, or 50,000 crews, take a few seconds for 3 orders.
+- Size: two weeks of 200 crews and 2,000 points, which is 62,800 steps, take under 3 seconds for all 20 orders. Scripts with 150,000 points, permits or workers, or 50,000 crews, take a few seconds for 3 orders, with or without signing.
