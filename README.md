@@ -76,7 +76,7 @@ A worker whose handover or departure was refused is kept back. They stay on shif
 A name is one word, with no commas and no `#` at its start, and its case matters. It has to be declared, or be in a `shift` line, before it's used. A word that starts with `#` begins a comment. A script is UTF-8, and its lines end in LF or CR LF.
 
 ## Signing on and off
-Signing on says who has their hands in the machine. A worker can only sign on to a permit that's open, and needs their own lock on each of its points. Until they sign off, they can't take those locks off or go off shift, and nobody can close the permit, not even they. Workers of any crews may share a permit, and one worker may be on several. Opening a permit signs nobody on, and an open permit may have nobody on it.
+Signing on says who has their hands in the machine. A worker can only sign on to a permit that's open, and needs their own lock on each of its points. Until they sign off, they can't take those locks off or go off shift, and neither they nor anyone else can close the permit. Workers of any crews may share a permit, and one worker may be on several. Opening a permit signs nobody on, and an open permit may have nobody on it.
 
 A handover carries the outgoing worker's permits too, in the same step. The replacement's locks go on, the replacement signs on wherever they aren't on already, the outgoing worker signs off, and then their locks come off. If it's refused, the outgoing worker is still signed on.
 
@@ -114,7 +114,7 @@ Permits still open: seal
   line 8, day 1 19:00, crew operations: olga can't close seal: it's still in use by cy
 ```
 
-A sheet shows every failed attempt to open, close, sign on to or sign off its permit. A sign-on that fails for missing locks is also shown in those points' histories. It isn't a failure to be signed on still when the script ends.
+A sheet shows every failed attempt to open, close, sign on to or sign off its permit. A sign-on that fails for missing locks is also shown in those points' histories. Anyone who is still signed on when the script ends is listed, which isn't a failure.
 
 ## Crews that act in the same minute
 A procedure may work only if one crew happens to go first. So when crews share a minute, the script is rehearsed in 20 orders, and a step that fails in any of them is flagged, with that order's number. Order 1 takes the crews as they're listed, order 2 takes them in reverse, and the rest shuffle their steps together, with every order equally likely. The same script and options always give the same report.
@@ -155,4 +155,4 @@ Only tested:
 - Reading the script, giving each of its steps to the desk in order of time, the histories and sheets, putting a refusal into words, that a sound script passes, and the other exit codes. Scripts of up to three crews and three points are drawn at random, with and without signing, some of them cut off after each line in turn, and the command's whole output is compared with a plain model's (src/model.tests).
 - The search of other orders, on drawn scripts with up to five steps in shared minutes. There 700 tries reach every order, and flag just the steps that fail in one. Each order that a report names is the first to give that failure under `--order`.
 - That a script only passes if it works in every order. Drawn scripts of up to three crews, with busy minutes, are compared with a model that follows all of their orders.
-- Size: two weeks of 200 crews and 2,000 points, which is 62,800 steps, take under 3 seconds for all 20 orders. Scripts with 150,000 points, permits or workers, or 50,000 crews, take a few seconds for 3 orders, with or without signing.
+- Size: two weeks of 200 crews and 2,000 points, which is 62,800 steps, take under 3 seconds for all 20 orders. Scripts with 150,000 points, permits or workers, or 50,000 crews, take a few seconds for 3 orders, with or without signing. Unlocking only slows down if a worker who is on thousands of permits keeps unlocking a point that thousands of other open permits cover.
