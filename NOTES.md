@@ -1,7 +1,7 @@
 # Notes
 
 ## Open questions
-None.
+- Are these the right words for two refusals that the ticket on extending doesn't list? An extension to a point with no lock would break rule 1, so it's refused with `there's no lock on drain`. One to a point that a signed-on worker hasn't locked would break rule 9, so it's refused with `bo is signed on and has no lock on drain`. Both come after the ticket's own reasons.
 
 ## Rules that must always hold
 1. A point that an active permit covers never has zero locks, at any step, even in the middle of a handover.
@@ -13,6 +13,7 @@ None.
 7. A script only passes if no step fails in any order of the steps that crews take in the same minute, unless `--tries` is below 3.
 8. Exit code 0 from a rehearsal means that at least one step was rehearsed and that none failed.
 9. Whoever is signed on to a permit has their own lock on every point that it covers, and it's open, at every step, even in the middle of a handover.
+10. An extension adds that one point to that one permit. It changes no lock, and signs nobody on or off.
 
 ## Other rules
 - Coming on shift is never refused. Any other step is refused if its worker isn't on shift, or in these cases:
@@ -20,13 +21,15 @@ None.
   - Unlocking: the worker has no lock there, they're signed on to a permit that covers the point, or it's the last lock and an open permit covers the point.
   - Opening a permit: it's already open, or one of its points has no lock. Closing one: it isn't open, or anyone is signed on to it, even the closer.
   - Signing on: the permit isn't open, the worker is already signed on to it, or one of its points has no lock of theirs. Signing off: they aren't signed on.
+  - Extending a permit: it isn't open, it already covers the point, the point has no lock, or someone who is signed on to the permit has no lock of their own there.
   - Going off shift: the worker still has a lock on, as anyone who is signed on does.
   - Handing over: the replacement isn't on shift or is the same worker, or a hasp that needs the replacement's lock is full.
-- Where several of those reasons apply, the first is given, and in a handover the outgoing worker's absence comes before the replacement's. A reason lists every point at fault, in the permit's order for an opening or a sign-on and otherwise as they're declared. If several permits stop an unlocking, it names the one that's declared first. A refused closing lists everyone who is signed on, sorted as in "Still locked by".
-- A failed lock or unlock is shown in its point's history. Any other failure is shown in the histories of the points that its reason lists.
-- A permit's sheet shows every failed attempt to open, close, sign on to or sign off it, and no other failure, so not a refused handover or unlocking. Signing that works adds nothing to a point's history.
-- Anyone's lock on a point lets a permit open and stay open. It needn't belong to the worker who opens it. Opening a permit signs nobody on, and an open permit may have nobody on it.
-- Any worker on shift may open, close or sign on to any permit, whatever their crew, and a closed permit can be opened again.
+- Where several of those reasons apply, the first is given, and in a handover the outgoing worker's absence comes before the replacement's. A reason lists every point at fault, in the permit's order for an opening or a sign-on and otherwise as they're declared. If several permits stop an unlocking, it names the one that's declared first. A refused closing lists everyone who is signed on, sorted as in "Still locked by", and a refused extension lists those of them who lack a lock.
+- An extension puts its point last in the permit's order, for the rest of the rehearsal, even if the permit is closed and opened again.
+- A failed lock, unlock or extension is shown in its point's history. Any other failure is shown in the histories of the points that its reason lists.
+- A permit's sheet shows every failed attempt to open, close, extend, sign on to or sign off it, and no other failure, so not a refused handover or unlocking. Signing that works adds nothing to a point's history.
+- Anyone's lock on a point lets a permit open, be extended to it and stay open. It needn't belong to the worker who opens or extends it. Opening a permit signs nobody on, and an open permit may have nobody on it.
+- Any worker on shift may open, close, extend or sign on to any permit, whatever their crew, and a closed permit can be opened again.
 - At a change of shift the newcomers arrive and then the handovers are made, one at a time as they're written. Then the rest leave, in the order of the `shift` line before. Other crews may act between those steps.
 - A handover on a full hasp is refused, even where other locks would keep the point locked, since the replacement's lock goes on first.
 - A replacement who already has a lock on a point doesn't add a second, and needs no free hole there. One who is already on a permit doesn't sign on again. One worker may replace several.
