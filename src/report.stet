@@ -188,6 +188,11 @@ fn reason_text(layout: Site, refusal: Refusal) -> Text {
     :already_signed_on => "they're already signed on"
     :no_own_locks(points) => "they have no lock on {names_of(layout, points)}"
     :not_signed_on => "they aren't signed on"
+    :already_covered(point) => "it already covers {layout.points[point].name}"
+    :unprotected([worker], point) =>
+      "{worker} is signed on and has no lock on {layout.points[point].name}"
+    :unprotected(workers, point) =>
+      "{workers.join(", ")} are signed on and have no lock on {layout.points[point].name}"
   }
 }
 

@@ -44,12 +44,14 @@ pub type Refusal =
   | last_lock(PointId, PermitId)
   | locks_left(List<PointId>)
   | already_active
-  | not_locked(List<PointId>)
   | not_active
+  | already_covered(PointId)
+  | not_locked(List<PointId>)
   | in_use(List<Worker>)
   | already_signed_on
   | no_own_locks(List<PointId>)
   | not_signed_on
+  | unprotected(List<Worker>, PointId)
 
 pub type Site {
   pub readonly points: List<Point> = [],
@@ -80,16 +82,20 @@ pub type Site {
   claim every point in @points {
     every tag in point.locks { @on_shift.has(tag) }
   }
-  // No step gets around those rules by adding holes, or by changing what a permit covers.
+  // No step gets around those rules by adding holes, or by taking a point off a permit.
   claim every method {
     @points.size >= (old @points).size
       and every at, before in old @points { @points[at].holes == before.holes }
   }
   claim every method {
-    @permits.size >= (old @permits).size
-      and every id: PermitId, before in (old self).permits { @permits[id].covers == before.covers }
+    @permits.size >= (old @permits).size and every id: PermitId, before in (old self).permits {
+      every point in before.covers { @permits[id].covers.has(point) }
+    }
   }
   // A method that isn't listed here, even a new one, leaves that part of the site alone.
+  claim every method except [extend_permit] {
+    every id: PermitId, before in (old self).permits { @permits[id].covers == before.covers }
+  }
   claim every pub method except [lock, unlock, hand_over] {
     every at, before in old @points { identical(@points[at].locks, before.locks) }
   }
@@ -302,6 +308,48 @@ pub fn Site.close_permit(edit self, worker: Worker, id: PermitId) fails Refusal 
   if not permit.workers.is_empty() { fail Refusal.in_use(permit.workers.keys().sorted()) }
   set_need(edit @needed_by, permit.covers, Int(id), false)
   @permits[id].is_active = false
+}
+
+pub fn Site.extend_permit(edit self, worker: Worker, id: PermitId, point: PointId) fails Refusal {
+  spec before = (old self).permits[id]
+  spec locks = (old self).points[point].locks
+  claim succeeds
+    == ((old @on_shift).has(worker)
+      and before.is_active
+      and not before.covers.has(point)
+      and locks.size > 0
+      and every other in before.workers { locks.has(other) })
+  claim if not (old @on_shift).has(worker) {
+    fails :off_shift(worker)
+  } else if not before.is_active {
+    fails :not_active
+  } else if before.covers.has(point) {
+    fails :already_covered(point)
+  } else if locks.size == 0 {
+    fails :not_locked([point])
+  } else if fails {
+    fails :unprotected(names, point) and names == before.workers.difference(locks).keys().sorted()
+  }
+
+  // That one permit gains that one point, at the end, and no lock changes.
+  claim if fails {
+    identical(self, old self)
+  } else {
+    @permits[id] == Permit { ..before, covers: before.covers + [point] }
+  }
+
+  claim same_permits_but_one(old self, self, id)
+  claim identical(@points, old @points)
+
+  @check_on_shift(worker)
+  permit = @permits[id]
+  if not permit.is_active { fail Refusal.not_active }
+  if @needed_by[point].has(Int(id)) { fail Refusal.already_covered(point) }
+  if @points[point].locks.is_empty() { fail Refusal.not_locked([point]) }
+  lacking = permit.workers.difference(@points[point].locks)
+  if not lacking.is_empty() { fail Refusal.unprotected(lacking.keys().sorted(), point) }
+  @needed_by[point].add(Int(id))
+  @permits[id].covers.push(point)
 }
 
 pub fn Site.sign_on(edit self, worker: Worker, id: PermitId) fails Refusal {

@@ -215,3 +215,41 @@ test "a handover carries the worker's permits, and a replacement doesn't sign on
   expect site.permits.all(permit => permit.workers == Set.of(["cy"]))
   expect site.unlock("cy", breaker) fails :signed_on_to(pump)
 }
+
+test "an open permit is extended to a locked point, which it then covers for good" {
+  var (site, breaker) = site_with_breaker()
+  drain = site.add_point("drain", 1)
+  seal = site.add_permit("seal", [drain])
+  motor = site.add_permit("motor", [drain])
+  expect site.extend_permit("di", seal, drain) fails :off_shift("di")
+  expect site.extend_permit("cy", seal, drain) fails :not_active
+  site.lock("ann", drain)
+  for permit in [seal, motor] { site.open_permit("ann", permit) }
+  expect site.extend_permit("cy", seal, drain) fails :already_covered(drain)
+  expect site.extend_permit("cy", seal, breaker) fails :not_locked([breaker])
+  site.lock("bo", breaker)
+  site.extend_permit("cy", seal, breaker)
+  expect site.permits.map(permit => permit.covers) == [[drain, breaker], [drain]]
+  expect site.extend_permit("cy", seal, breaker) fails :already_covered(breaker)
+  expect site.unlock("bo", breaker) fails :last_lock(breaker, seal)
+  site.close_permit("ann", seal)
+  site.unlock("bo", breaker)
+  expect site.open_permit("ann", seal) fails :not_locked([breaker])
+}
+
+test "a permit isn't extended until everyone who is signed on has their own lock on the point" {
+  var (site, breaker) = site_with_breaker()
+  drain = site.add_point("drain", 3)
+  seal = site.add_permit("seal", [breaker])
+  for worker in ["bo", "ann"] { site.lock(worker, breaker) }
+  site.open_permit("cy", seal)
+  for worker in ["bo", "ann"] { site.sign_on(worker, seal) }
+  expect site.extend_permit("cy", seal, drain) fails :not_locked([drain])
+  site.lock("cy", drain)
+  expect site.extend_permit("cy", seal, drain) fails :unprotected(["ann", "bo"], drain)
+  site.lock("ann", drain)
+  expect site.extend_permit("ann", seal, drain) fails :unprotected(["bo"], drain)
+  site.lock("bo", drain)
+  site.extend_permit("ann", seal, drain)
+  expect site.unlock("bo", drain) fails :signed_on_to(seal)
+}
