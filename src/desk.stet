@@ -8,6 +8,7 @@ pub locked port Plant = Site {
   unlock,
   open_permit,
   close_permit,
+  extend_permit,
   sign_on,
   sign_off,
   hand_over,
@@ -24,6 +25,7 @@ pub type Action =
   | unlock(Worker, PointId)
   | open(Worker, PermitId)
   | close(Worker, PermitId)
+  | extend(Worker, PermitId, PointId)
   | sign_on(Worker, PermitId)
   | sign_off(Worker, PermitId)
   | hand_over(outgoing: Worker, replacement: Worker)
@@ -33,6 +35,7 @@ pub type Event =
   | lock_off(Worker)
   | opened(PermitId)
   | closed(PermitId)
+  | extended(PermitId)
   | signed_on(Worker)
   | signed_off(Worker)
 
@@ -52,6 +55,10 @@ pub fn perform(action: Action) -> List<Change> {
   claim before Plant.unlock(worker, point) { action == :unlock(worker, point) }
   claim before Plant.open_permit(worker, permit) { action == :open(worker, permit) }
   claim before Plant.close_permit(worker, permit) { action == :close(worker, permit) }
+  claim before Plant.extend_permit(worker, permit, point) {
+    action == :extend(worker, permit, point)
+  }
+
   claim before Plant.sign_on(worker, permit) { action == :sign_on(worker, permit) }
   claim before Plant.sign_off(worker, permit) { action == :sign_off(worker, permit) }
   claim before Plant.hand_over(from, to) { action == :hand_over(from, to) }
@@ -63,6 +70,7 @@ pub fn perform(action: Action) -> List<Change> {
       + Plant.unlock.calls.size
       + Plant.open_permit.calls.size
       + Plant.close_permit.calls.size
+      + Plant.extend_permit.calls.size
       + Plant.sign_on.calls.size
       + Plant.sign_off.calls.size
       + Plant.hand_over.calls.size
@@ -74,6 +82,7 @@ pub fn perform(action: Action) -> List<Change> {
     :unlock(_, _) => Plant.unlock returned _
     :open(_, _) => Plant.open_permit returned _
     :close(_, _) => Plant.close_permit returned _
+    :extend(_, _, _) => Plant.extend_permit returned _
     :sign_on(_, _) => Plant.sign_on returned _
     :sign_off(_, _) => Plant.sign_off returned _
     :hand_over(_, _) => Plant.hand_over returned _
@@ -105,6 +114,10 @@ pub fn perform(action: Action) -> List<Change> {
       :close(worker, permit) => {
         Plant.close_permit(worker, permit)
         changes_at(Plant.covered_by(permit), :closed(permit)) + changes_on(permit, :closed(permit))
+      }
+      :extend(worker, permit, point) => {
+        Plant.extend_permit(worker, permit, point)
+        changes_at([point], :extended(permit)) + changes_on(permit, :extended(permit))
       }
       :sign_on(worker, permit) => {
         Plant.sign_on(worker, permit)

@@ -21,6 +21,7 @@ type Request =
   | unlock(Name, Spot)
   | open(Name, Job)
   | close(Name, Job)
+  | extend(Name, Job, Spot)
   | sign_on(Name, Job)
   | sign_off(Name, Job)
   | hand_over(Name, Name)
@@ -31,16 +32,21 @@ data Model {
   active: Set<Job> = Set(),
   here: Set<Name> = Set(),
   signed: Set<(Name, Job)> = Set(),
+  added: Set<(Job, Spot)> = Set(),
+}
+
+fn Model.covers(self, job: Job) -> List<Spot> {
+  job.covers + Spot.all.filter(spot => @added.has((job, spot)))
 }
 
 fn Model.count(self, spot: Spot) -> Int { @locks.count(((_, at)) => at == spot) }
 
 fn Model.is_safe(self) -> Bool {
-  @active.all(job => job.covers.all(spot => @count(spot) > 0))
+  @active.all(job => @covers(job).all(spot => @count(spot) > 0))
     and Spot.all.all(spot => @count(spot) <= spot.holes)
     and @locks.all(((name, _)) => @here.has(name))
     and @signed.all(((name, job)) => {
-      @active.has(job) and job.covers.all(spot => @locks.has((name, spot)))
+      @active.has(job) and @covers(job).all(spot => @locks.has((name, spot)))
     })
 }
 
@@ -56,6 +62,8 @@ fn Model.force(edit self, request: Request) -> Bool {
     :unlock(name, spot) => @locks.swap_remove((name, spot))
     :open(name, job) => @here.has(name) and @active.add(job)
     :close(name, job) => @here.has(name) and @active.swap_remove(job)
+    :extend(name, job, spot) =>
+      @here.has(name) and @active.has(job) and not job.covers.has(spot) and @added.add((job, spot))
     :sign_on(name, job) => @signed.add((name, job))
     :sign_off(name, job) => @signed.swap_remove((name, job))
     :hand_over(from, to) => {
@@ -100,7 +108,8 @@ fn Model.answer(edit self, request: Request) -> Answer {
   counts: List<(Place, Int)> = match request {
     :arrive(_) | :leave(_) => []
     :lock(_, spot) | :unlock(_, spot) => @counts([spot])
-    :open(_, job) | :close(_, job) => @counts(job.covers) + @head_counts([job])
+    :open(_, job) | :close(_, job) => @counts(@covers(job)) + @head_counts([job])
+    :extend(_, job, spot) => @counts([spot]) + @head_counts([job])
     :sign_on(_, job) | :sign_off(_, job) => @head_counts([job])
     :hand_over(from, to) => {
       held = Spot.all.filter(spot => before.locks.has((from, spot)))
@@ -139,6 +148,7 @@ fn ask_desk(request: Request) -> Answer {
     :unlock(name, spot) => :unlock(name.name, point_id(spot))
     :open(name, job) => :open(name.name, permit_id(job))
     :close(name, job) => :close(name.name, permit_id(job))
+    :extend(name, job, spot) => :extend(name.name, permit_id(job), point_id(spot))
     :sign_on(name, job) => :sign_on(name.name, permit_id(job))
     :sign_off(name, job) => :sign_off(name.name, permit_id(job))
     :hand_over(from, to) => :hand_over(from.name, to.name)
@@ -163,6 +173,10 @@ fn observed() -> Model {
 
   for job in Job.all {
     if now.permits[permit_id(job)].is_active { model.active.add(job) }
+    for point in now.permits[permit_id(job)].covers[job.covers.size..] {
+      model.added.add((job, Spot.all[point]))
+    }
+
     for name in Name.all {
       if now.permits[permit_id(job)].workers.has(name.name) { model.signed.add((name, job)) }
     }
@@ -249,6 +263,20 @@ test "nobody gets between a change and its count of locks" {
 test "of a sign-on and a closing that race, just one is accepted" {
   _ = begin_work()
   races: List<Request> = [:sign_on(:ann, :pump), :close(:bo, :pump)]
+  accepted = always(
+    () => observed().is_safe(),
+    () => simulate(only: [], () => cores.map(races, is_accepted)),
+  )
+
+  expect accepted[0] != accepted[1]
+}
+
+test "of an extension and a step that would leave its point unsafe, just one is accepted" {
+  _ = begin_work()
+  setup: List<Request> = [:close(:ann, :pump), :open(:ann, :motor), :lock(:bo, :breaker)]
+  for request in setup { expect is_accepted(request) }
+  rival: Request = each(:unlock(:ann, :valve), :sign_on(:bo, :motor))
+  races: List<Request> = [:extend(:cy, :motor, :valve), rival]
   accepted = always(
     () => observed().is_safe(),
     () => simulate(only: [], () => cores.map(races, is_accepted)),

@@ -73,7 +73,7 @@ fn Tally.count(edit self, event: Event) {
   match event {
     :lock_on(_) => @locks += 1
     :lock_off(_) => @locks -= 1
-    :opened(_) => @permits += 1
+    :opened(_) | :extended(_) => @permits += 1
     :closed(_) => @permits -= 1
     :signed_on(_) | :signed_off(_) => {}
   }

@@ -110,7 +110,11 @@ fn step_at(plan: Script, id: StepId) -> read Step { plan.crews[id.crew].steps[id
 // Returns the points whose histories should show this failure, and the permit whose sheet should.
 fn places_showing(action: Action, refusal: Refusal) -> List<Place> {
   var places = points_at_fault(action, refusal).map(point => Place.point(point))
-  if action is :open(_, id) | :close(_, id) | :sign_on(_, id) | :sign_off(_, id) {
+  if action is :open(_, id)
+      | :close(_, id)
+      | :extend(_, id, _)
+      | :sign_on(_, id)
+      | :sign_off(_, id) {
     places.push(:permit(id))
   }
 
@@ -118,7 +122,7 @@ fn places_showing(action: Action, refusal: Refusal) -> List<Place> {
 }
 
 fn points_at_fault(action: Action, refusal: Refusal) -> List<PointId> {
-  if action is :lock(_, point) | :unlock(_, point) { return [point] }
+  if action is :lock(_, point) | :unlock(_, point) | :extend(_, _, point) { return [point] }
   match refusal {
     :no_hole_for_replacement(points) | :locks_left(points) | :not_locked(points) => points
     :no_own_locks(points) => points
@@ -145,8 +149,11 @@ fn change_text(layout: Site, action: Action, change: Change) -> Text {
     (:signed_off(worker), _) => "{worker} signs off"
     (_, :open(worker, _)) if change.place is :permit(_) => "{worker} opens"
     (_, :close(worker, _)) if change.place is :permit(_) => "{worker} closes"
+    (_, :extend(worker, _, point)) if change.place is :permit(_) =>
+      "{worker} extends it to {layout.points[point].name}"
     (:opened(permit), _) => "permit {layout.permits[permit].name} opens"
     (:closed(permit), _) => "permit {layout.permits[permit].name} closes"
+    (:extended(permit), _) => "permit {layout.permits[permit].name} is extended to it"
   }
 }
 
@@ -164,6 +171,8 @@ fn attempt_text(layout: Site, action: Action) -> Text {
     :unlock(worker, point) => "{worker} can't unlock {layout.points[point].name}"
     :open(worker, permit) => "{worker} can't open {layout.permits[permit].name}"
     :close(worker, permit) => "{worker} can't close {layout.permits[permit].name}"
+    :extend(worker, permit, point) =>
+      "{worker} can't extend {layout.permits[permit].name} to {layout.points[point].name}"
     :sign_on(worker, permit) => "{worker} can't sign on to {layout.permits[permit].name}"
     :sign_off(worker, permit) => "{worker} can't sign off {layout.permits[permit].name}"
     :hand_over(outgoing, replacement) => "{outgoing} can't hand over to {replacement}"
