@@ -140,13 +140,17 @@ fn Parser.add_steps(edit self, time_text: Str, words: [Str]) {
     [name, "opens", _, ..] => words[2..].map(permit => Action.open(@member(name), @permit(permit)))
     [name, "closes", _, ..] =>
       words[2..].map(permit => Action.close(@member(name), @permit(permit)))
+    [name, "extends", permit, "to", _, ..] =>
+      words[4..].map(point => Action.extend(@member(name), @permit(permit), @point(point)))
+    [_, "extends", ..] => fail @problem("expected `extends PERMIT to POINT...`")
     [name, "signs", "on", _, ..] =>
       words[3..].map(permit => Action.sign_on(@member(name), @permit(permit)))
     [name, "signs", "off", _, ..] =>
       words[3..].map(permit => Action.sign_off(@member(name), @permit(permit)))
     [_, "signs", ..] => fail @problem("expected `signs on PERMIT...` or `signs off PERMIT...`")
-    else =>
-      fail @problem("expected a shift, or a worker who locks, unlocks, opens or closes something")
+    else => fail @problem(
+      "expected a shift, or a worker who locks, unlocks, opens, closes, signs or extends something"
+    )
   }
 
   steps = actions.map(action => Step { time, line_number: @line_number, action })

@@ -65,6 +65,20 @@ test "a `signs` line gives a step for each permit, and its words can still be na
   ]
 }
 
+test "an `extends` line gives a step for each point, and its words can still be names" {
+  script = parse("""
+    point fuse holes 1
+    point to holes 1
+    permit to covers fuse
+    crew fitters
+      06:00 shift extends
+      06:10 extends extends to to to fuse
+    """)
+  permit = PermitId.at(script.site.permits, 0)
+  expect script.crews[0].steps[1..].map(step => step.action)
+    == [:extend("extends", permit, 1), :extend("extends", permit, 0)]
+}
+
 test "reads a file that was saved on Windows" {
   expect parse("\u{feff}point breaker holes 3\r\n\r\ncrew fitters\r\n").crews[0].name == "fitters"
 }
@@ -98,7 +112,7 @@ const mistakes: List<(Text, Text)> = [
   ),
   (
     "07:00 ann locks",
-    "expected a shift, or a worker who locks, unlocks, opens or closes something",
+    "expected a shift, or a worker who locks, unlocks, opens, closes, signs or extends something",
   ),
   ("07:00 ann opens fan", "no permit called fan is declared above"),
   ("07:00 ann signs", "expected `signs on PERMIT...` or `signs off PERMIT...`"),
@@ -109,6 +123,13 @@ const mistakes: List<(Text, Text)> = [
   ("07:00 ann signs on breaker", "no permit called breaker is declared above"),
   ("07:00 ann signs off pump fan", "no permit called fan is declared above"),
   ("07:00 bo signs on pump", "bo belongs to the crew riggers"),
+  ("07:00 ann extends", "expected `extends PERMIT to POINT...`"),
+  ("07:00 ann extends pump to", "expected `extends PERMIT to POINT...`"),
+  ("07:00 ann extends to breaker", "expected `extends PERMIT to POINT...`"),
+  ("07:00 ann extends pump over breaker", "expected `extends PERMIT to POINT...`"),
+  ("07:00 ann extends breaker to pump", "no permit called breaker is declared above"),
+  ("07:00 ann extends pump to breaker fuse", "no point called fuse is declared above"),
+  ("07:00 bo extends pump to breaker", "bo belongs to the crew riggers"),
   ("07:00 cy locks breaker", "cy isn't in an earlier `shift` line"),
   ("07:00 bo locks breaker", "bo belongs to the crew riggers"),
   ("07:00 shift bo for ann", "bo belongs to the crew riggers"),
