@@ -4,7 +4,12 @@
 // got, and within a minute each crew can have got anywhere. So if order 1 works, it shows all that
 // a crew can do to a point or a permit, and another order can only fail where crews meet at one. At
 // a point, they open or close the same permit, they need more holes than it has, or they leave it
-// bare under an open permit. At a permit, one opens or closes it while another signs on or off.
+// bare under an open permit. At a permit, one opens or closes it while another extends it or signs
+// on or off.
+//
+// There's one other way, which needs no search: one crew extends a permit, and at some stage of
+// that minute another has a worker on it with no lock on the new point. That fails whenever the
+// extending crew goes first, as it does in order 1 or order 2.
 import ./clock { Time }
 import ./desk { Event }
 import ./rehearsal { Entry, StepId }
@@ -26,9 +31,19 @@ data Tally { locks: Int = 0, permits: Int = 0 }
 data Stop { step: StepId? = none, change: Tally = Tally {}, peak: Int = 0 }
 
 // `log` has to be that of order 1. If no step failed there, this returns a lead that makes one
-// fail, or none if every order works. Otherwise its answer is only a guess.
+// fail, or none if every order works or order 2 fails in that other way. Otherwise its answer is
+// only a guess.
 pub fn find(plan: Script, log: [Entry]) -> Lead? {
   (histories, sheets) = marks_in(plan, log)
+
+  // This has to come first. A point's history only has a permit's marks from its extension on, so
+  // it misleads if other crews open or close that permit in the same minute.
+  for sheet in sheets {
+    for minute in sheet.chunks_by(mark => mark.time) {
+      if extension_clash(minute) is some(lead) { return lead }
+    }
+  }
+
   for at, history in histories {
     var start = Tally {}
     for minute in history.chunks_by(mark => mark.time) {
@@ -43,7 +58,7 @@ pub fn find(plan: Script, log: [Entry]) -> Lead? {
 
   for sheet in sheets {
     for minute in sheet.chunks_by(mark => mark.time) {
-      if signing_clash(minute) is some(lead) { return lead }
+      if use_clash(minute) is some(lead) { return lead }
     }
   }
 
@@ -112,12 +127,18 @@ fn permit_clash(minute: [Mark]) -> Lead? {
 }
 
 // `permit_clash` has found nothing, so only one crew opens or closes this permit in the minute. If
-// it starts closed, another crew's first mark is a sign-on, which fails before the opening. If it
-// starts open, that crew either is on it and stops the closing, or can't sign on after it.
-fn signing_clash(minute: [Mark]) -> Lead? {
+// it starts closed, another crew's first mark is a sign-on or an extension, which fails before the
+// opening. If it starts open, that crew either is on it and stops the closing, or can't sign on to
+// or extend it afterward.
+fn use_clash(minute: [Mark]) -> Lead? {
   switching = try minute.first_where(mark => mark.event is :opened(_) | :closed(_))
-  signing = try minute.first_where(mark => mark.id.crew != switching.id.crew)
-  if switching.event is :opened(_) { [signing.id] } else { [switching.id, signing.id] }
+  using = try minute.first_where(mark => mark.id.crew != switching.id.crew)
+  if switching.event is :opened(_) { [using.id] } else { [switching.id, using.id] }
+}
+
+fn extension_clash(minute: [Mark]) -> Lead? {
+  if not minute.any(mark => mark.event is :extended(_)) { return none }
+  permit_clash(minute) else use_clash(minute)
 }
 
 // The other crews stop where they have the most locks on, and then one goes to its peak. Only one

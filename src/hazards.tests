@@ -124,3 +124,74 @@ test "crews can sign on and off an open permit together, and one crew can do it 
   expect lead_in(crew_of("ann", ["opens", "signs on", "signs off", "closes"]) + crew_of("ed", []))
     is none
 }
+
+// Each crew takes its steps at 18:00, after the earlier ones, and its one worker has its name.
+fn drain_crew(name: Str, steps: [Str], earlier: [Str] = []) -> Text {
+  lines = earlier.map(step => "07:00 {name} {step}\n") + steps.map(step => "18:00 {name} {step}\n")
+  "crew {name}\n06:00 shift {name}\n{lines.join("")}"
+}
+
+// The pump's permit is open at 18:00, and doesn't cover the drain. That's declared first, so its
+// history is the first to be searched.
+fn drain_plan(crews: Str) -> Script {
+  script.parse("""
+    point drain holes 3
+    point breaker holes 3
+    permit pump covers breaker
+    crew operations
+      05:00 shift olga
+      05:00 olga locks breaker
+      05:00 olga opens pump
+    {crews}
+    """)
+}
+
+// Returns whether each of orders 1, 2 and 3 works.
+fn working_orders(crews: Str) -> List<Bool> {
+  plan = drain_plan(crews)
+  List.filled_by(3, at => rehearsal.rehearse(plan, at + 1).failures().is_empty())
+}
+
+const extends = "extends pump to drain"
+
+test "a permit can't be extended while another crew has the point's last lock off" {
+  expect working_orders(
+    drain_crew("ed", ["unlocks drain", "locks drain"], ["locks drain"])
+      + drain_crew("ann", [extends, "closes pump"])
+  ) == [true, true, false]
+}
+
+test "a permit can't be extended in a minute when another crew closes it and opens it again" {
+  expect working_orders(
+    drain_crew("ann", [extends], ["locks drain"]) + drain_crew("ed", ["closes pump", "opens pump"])
+  ) == [true, true, false]
+}
+
+test "a lead allows for what was done to a permit before it was extended to the point" {
+  plan = drain_plan(
+    drain_crew("ann", ["opens pump", extends, "closes pump"], ["locks drain", "closes pump"])
+      + drain_crew("ed", ["opens pump", "closes pump"])
+  )
+
+  // The drain's history only shows that ed opens what ann has closed, but both start by opening it.
+  expect find(plan, rehearsal.rehearse(plan).log)
+    == [StepId { crew: 1, step: 3 }, StepId { crew: 2, step: 1 }]
+}
+
+test "order 3 fails if another crew can be on a permit with no lock on the added point" {
+  ann = drain_crew("ann", [extends], ["locks drain"])
+  ed = each(
+    drain_crew("ed", ["locks drain"], ["locks breaker", "signs on pump"]),
+    drain_crew("ed", ["signs off pump"], ["locks breaker", "signs on pump"]),
+    drain_crew("ed", ["signs on pump", "signs off pump"], ["locks breaker"]),
+    drain_crew("ed", ["unlocks drain", "locks drain"], ["locks breaker drain", "signs on pump"]),
+  )
+  expect working_orders(ed + ann) == [true, false, false]
+}
+
+test "a crew that has locked the point first can sign on and off while a permit is extended" {
+  expect working_orders(
+    drain_crew("ed", ["locks drain", "signs on pump", "signs off pump"], ["locks breaker"])
+      + drain_crew("ann", [extends], ["locks drain"])
+  ) == [true, true, true]
+}

@@ -42,11 +42,7 @@ pub fn rehearse(plan: Script, order: Order = 1) -> Rehearsal {
 }
 
 fn run_crews(plan: Script, order: Order) -> List<Entry> {
-  var ranks = List.filled_by(plan.crews.size, crew => ranks_in(order, crew, plan.crews[crew].steps))
-  if order == steered_order and hazards.find(plan, rehearse(plan, 1).log) is some(lead) {
-    put_first(edit ranks, plan, lead)
-  }
-
+  ranks = if order == steered_order { steered_ranks(plan) } else { ranks_by_crew(plan, order) }
   with Turns = Line.new(plan.crews.size) {
     logs =
       tasks.map_index(plan.crews.size, crew => run_crew(crew, plan.crews[crew].steps, ranks[crew]))
@@ -72,6 +68,28 @@ fn run_crew(crew: Size, steps: [Step], ranks: [Int]) -> List<(Int, Entry)> {
 
   turns.finish()
   log
+}
+
+fn steered_ranks(plan: Script) -> List<List<Int>> {
+  var ranks = ranks_by_crew(plan, steered_order)
+  first = rehearse(plan, 1)
+  if hazards.find(plan, first.log) is some(lead) {
+    put_first(edit ranks, plan, lead)
+  } else if has_extension(plan) and first.works() and not rehearse(plan, 2).works() {
+    return ranks_by_crew(plan, 2)  // This is the one kind of failure that has no lead.
+  }
+
+  ranks
+}
+
+fn has_extension(plan: Script) -> Bool {
+  plan.crews.any(crew => crew.steps.any(step => step.action is :extend(_, _, _)))
+}
+
+fn Rehearsal.works(self) -> Bool { @failures().is_empty() }
+
+fn ranks_by_crew(plan: Script, order: Order) -> List<List<Int>> {
+  List.filled_by(plan.crews.size, crew => ranks_in(order, crew, plan.crews[crew].steps))
 }
 
 // Returns each step's rank among the steps that crews take in its minute.
