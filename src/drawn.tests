@@ -8,8 +8,9 @@ pub data Drawn { text: Text, procedure: Procedure }
 const point_names: List<Text> = ["valve#2", "breaker", "fuse"]
 const permit_names: List<Text> = ["pump", "motor"]
 
-// A script that signs is drawn apart, so that the other kind meets its own rules just as often.
-pub type Kind = locking | signing
+// Each kind adds to the steps of the one before. They're drawn apart, so that each meets its own
+// rules often.
+pub type Kind = locking | signing | extending
 
 table Crew | workers: List<Text> {
   riggers  | ["ed", "flo", "di"]
@@ -92,16 +93,18 @@ fn Draft.new(edit rng: Rng, kind: Kind, crew_count: Int) -> Draft {
     minute: pick(edit rng, [0, 360, 1435]),
   }
 
-  if kind == :signing { draft.add_isolation(edit rng) }
+  if kind != :locking { draft.add_isolation(edit rng) }
   draft
 }
 
-// Each crew comes on shift and locks what it can, since nobody could sign on without that.
+// Each crew comes on shift and locks what it can, since nobody could sign on without that. Where
+// permits will be extended, it skips some points, so that an extension can find one unsafe.
 fn Draft.add_isolation(edit self, edit rng: Rng) {
   for crew in copy @crews {
     worker = pick(edit rng, crew.workers)
     @add_if_allowed(crew, "shift {worker}", :arrive(worker), [worker])
     for point in @world.layout.points.map(point => point.name) {
+      if @kind == :extending and rng.below(3) == 0 { continue }
       @add_if_allowed(crew, "{worker} locks {point}", :lock(worker, point), [worker])
     }
 
@@ -149,7 +152,7 @@ fn Draft.add_burst(edit self, edit rng: Rng) {
       :close(worker, permit) => ("{worker} opens {permit}", Deed.open(worker, permit))
       :sign_on(worker, permit) => ("{worker} signs off {permit}", Deed.sign_off(worker, permit))
       :sign_off(worker, permit) => ("{worker} signs on {permit}", Deed.sign_on(worker, permit))
-      :arrive(_) | :leave(_) | :hand_over(_, _) => continue
+      :arrive(_) | :leave(_) | :extend(_, _, _) | :hand_over(_, _) => continue
     }
 
     _ = take_steps(edit @world, [undoing])
@@ -176,11 +179,17 @@ fn pick_some(edit rng: Rng, names: [Text]) -> List<Text> {
 }
 
 fn draw_layout(edit rng: Rng, kind: Kind) -> Layout {
-  holes = if kind == :signing { [2, 3, 4, 9, 9] } else { [1, 2, 2, 3, 9] }
-  points = pick_some(edit rng, point_names)
+  holes = if kind == :locking { [1, 2, 2, 3, 9] } else { [2, 3, 4, 9, 9] }
+  var points = pick_some(edit rng, point_names)
+  declared = copy points[..if kind == :extending { 1 } else { points.size }]
+  if kind == :extending {
+    for name in point_names { points.push_unique(name) }
+    rng.shuffle(edit points)
+  }
+
   Layout {
     points: points.map(name => Point { name, holes: pick(edit rng, holes) }),
-    permits: permit_names.map(name => Permit { name, covers: pick_some(edit rng, points) }),
+    permits: permit_names.map(name => Permit { name, covers: pick_some(edit rng, declared) }),
   }
 }
 
@@ -211,11 +220,21 @@ fn draw_line(
 
   worker = pick(edit rng, known)
   var verbs: List<Str> = ["locks", "locks", "unlocks", "unlocks", "opens", "opens", "closes"]
-  if kind == :signing {
+  if kind != :locking {
     verbs.extend(["closes", "signs on", "signs on", "signs on", "signs off"])
   }
 
+  if kind == :extending { verbs.extend(["extends", "extends", "extends"]) }
+
   verb = pick(edit rng, verbs)
+  if verb == "extends" {
+    permit = pick(edit rng, permit_names)
+    points = List.filled_by(pick(edit rng, [1, 1, 2]), _ => pick(edit rng, point_names))
+    words = "{worker} extends {permit} to {points.join(" ")}"
+    deeds = points.map(point => Deed.extend(worker, permit, point))
+    return Line { crew, minute, words, deeds, roster }
+  }
+
   choices = if verb is "locks" | "unlocks" {
     layout.points.map(it => it.name)
   } else {
@@ -338,6 +357,25 @@ test "drawn scripts that sign meet each of its refusals, and hand permits over" 
   ] {
     expect outputs.any(output => output.stdout.contains(words))
   }
+}
+
+test "drawn scripts that extend meet each of its refusals, and some are sound" {
+  outputs = drawn_outputs(:extending)
+  refusals = outputs.flat_map(output => {
+    output.stdout.lines().filter(line => line.contains("can't extend")).map(line => "{line}")
+  })
+
+  for words in [
+    "isn't on shift",
+    "it isn't open",
+    "it already covers",
+    "there's no lock on",
+    "is signed on and has no lock on",
+  ] {
+    expect refusals.any(line => line.contains(words))
+  }
+
+  expect outputs.any(output => output.exit_code == 0 and output.stdout.contains("extends it to"))
 }
 
 test "some drawn races have a step that fails in neither order 1 nor order 2, but in another" {

@@ -13,6 +13,7 @@ pub type Deed =
   | unlock(Text, Text)
   | open(Text, Text)
   | close(Text, Text)
+  | extend(Text, Text, Text)
   | sign_on(Text, Text)
   | sign_off(Text, Text)
   | hand_over(Text, Text)
@@ -21,12 +22,14 @@ pub type Deed =
 pub data Step { crew: Text, line_number: Int, minute: Int, deed: Deed }
 pub data Procedure { layout: Layout, crews: List<List<Step>> }
 
+// `extensions` has each permit and the point that was added to it, oldest first.
 pub data World {
   layout: Layout,
   here: Set<Text> = Set(),
   locks: Set<(Text, Text)> = Set(),
   open_permits: Set<Text> = Set(),
   signed: Set<(Text, Text)> = Set(),
+  extensions: List<(Text, Text)> = [],
 }
 
 fn World.tags_on(self, point: Text) -> List<Text> {
@@ -51,6 +54,7 @@ fn World.is_full(self, name: Text) -> Bool {
 
 fn World.covered_by(self, name: Text) -> List<Text> {
   @layout.permits.filter(permit => permit.name == name).flat_map(permit => permit.covers)
+    + @extensions.filter(((permit, _)) => permit == name).map(((_, point)) => point)
 }
 
 fn World.active(self) -> List<Text> {
@@ -105,6 +109,11 @@ pub fn World.objection(self, deed: Deed) -> Objection? {
         else object_if(not @open_permits.has(permit), "it isn't open")
         else object_if(not users.is_empty(), "it's still in use by {users.join(", ")}")
     }
+    :extend(worker, permit, point) => @absence(worker, [point])
+      else object_if(not @open_permits.has(permit), "it isn't open", [point])
+      else object_if(@covered_by(permit).has(point), "it already covers {point}", [point])
+      else object_if(@tags_on(point).is_empty(), "there's no lock on {point}", [point])
+      else @objection_to_exposing(permit, point)
     :sign_on(worker, permit) => {
       lacking = @covered_by(permit).filter(point => not @locks.has((worker, point)))
       @absence(worker)
@@ -124,6 +133,12 @@ pub fn World.objection(self, deed: Deed) -> Objection? {
 fn World.objection_to_working(self, worker: Text, point: Text) -> Objection? {
   permits = @permits_of(worker).filter(permit => @covered_by(permit).has(point))
   Objection { reason: "they're signed on to {try permits.first()}", points: [point] }
+}
+
+fn World.objection_to_exposing(self, permit: Text, point: Text) -> Objection? {
+  exposed = @workers_on(permit).filter(worker => not @locks.has((worker, point)))
+  state = if exposed.size == 1 { "is signed on and has" } else { "are signed on and have" }
+  object_if(not exposed.is_empty(), "{exposed.join(", ")} {state} no lock on {point}", [point])
 }
 
 fn World.objection_to_last_lock(self, point: Text) -> Objection? {
@@ -160,6 +175,11 @@ pub fn World.apply(edit self, deed: Deed) -> List<Row> {
       @open_permits.swap_remove(permit)
       rows = @covered_by(permit).map(point => @row(point, "permit {permit} closes"))
       rows.push(@sheet_row(permit, "{worker} closes"))
+    }
+    :extend(worker, permit, point) => {
+      @extensions.push((permit, point))
+      rows.push(@row(point, "permit {permit} is extended to it"))
+      rows.push(@sheet_row(permit, "{worker} extends it to {point}"))
     }
     :sign_on(worker, permit) => {
       @signed.add((worker, permit))
@@ -226,6 +246,7 @@ fn attempt(deed: Deed) -> Text {
     :unlock(worker, point) => "{worker} can't unlock {point}"
     :open(worker, permit) => "{worker} can't open {permit}"
     :close(worker, permit) => "{worker} can't close {permit}"
+    :extend(worker, permit, point) => "{worker} can't extend {permit} to {point}"
     :sign_on(worker, permit) => "{worker} can't sign on to {permit}"
     :sign_off(worker, permit) => "{worker} can't sign off {permit}"
     :hand_over(from, to) => "{from} can't hand over to {to}"
@@ -320,6 +341,7 @@ pub fn Procedure.run(self, order: Sequence) -> Run {
         pages.push(:sheet(name))
       }
 
+      if deed is :extend(_, name, _) { pages.push(:sheet(name)) }
       for page in pages { rows.push((time, Row { page, state: "FAILED", what })) }
     } else {
       for row in world.apply(deed) { rows.push((time, row)) }

@@ -103,3 +103,15 @@ test "three tries flag a script if any order of it fails" (seed: u64) {
     expect (text, is_flagged(script.parse(text), 3)) == (text, procedure.can_fail())
   }
 }
+
+// The seeds are fixed, since a quick run would draw too few to meet each kind of clash.
+test "order 3 of a script that extends fails if order 1 works and any other doesn't" {
+  set_time_limit(120s)
+  for seed in 0..300 {
+    Drawn { text, procedure } = drawn.draw_race(u64(seed), :extending)
+    plan = script.parse(text)
+    if not rehearsal.rehearse(plan).failures().is_empty() { continue }
+    expect (text, rehearsal.rehearse(plan, 3).failures().is_empty())
+      == (text, not procedure.can_fail())
+  }
+}
