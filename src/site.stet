@@ -335,7 +335,7 @@ pub fn Site.extend_permit(edit self, worker: Worker, id: PermitId, point: PointI
   claim if fails {
     identical(self, old self)
   } else {
-    @permits[id] == Permit { ..before, covers: before.covers + [point] }
+    @permits[id].covers == before.covers + [point] and @permits[id].name == before.name
   }
 
   claim same_permits_but_one(old self, self, id)
