@@ -75,4 +75,30 @@ rehearse "many crews, who sign on to one permit in one minute" '
     print "crew c" i "\n06:00 shift w" i "\n07:00 w" i " locks p\n07:00 w" i " signs on j"
   }'
 
+rehearse "one permit that's extended to many points, with a worker on it who then hands over" '
+  for (i = 0; i < n; i++) print "point p" i " holes 2"
+  print "point q holes 2\npermit j covers q\ncrew c\n06:00 shift w"
+  print "06:10 w locks q\n06:10 w opens j\n06:10 w signs on j"
+  for (i = 0; i < n; i++) print "07:00 w locks p" i "\n07:00 w extends j to p" i
+  print "18:00 shift v for w"'
+
+rehearse "many permits that are extended to one point, which has many locks" '
+  print "point p holes " n "\npoint q holes 1"
+  for (i = 0; i < n; i++) print "permit j" i " covers q"
+  printf "crew c\n06:00 shift w"
+  for (i = 0; i < n; i++) printf ", w" i
+  print "\n06:10 w locks q"
+  for (i = 0; i < n; i++) {
+    print "07:00 w" i " locks p\n07:00 w opens j" i "\n07:00 w extends j" i " to p"
+  }'
+
+rehearse "many crews, who extend one permit in one minute" '
+  for (i = 0; i < n / 3; i++) print "point p" i " holes 1"
+  print "point q holes 1\npermit j covers q"
+  print "crew c\n05:00 shift w\n05:00 w locks q\n05:00 w opens j"
+  for (i = 0; i < n / 3; i++) {
+    print "crew c" i "\n06:00 shift w" i "\n07:00 w" i " locks p" i
+    print "07:00 w" i " extends j to p" i
+  }'
+
 exit $status
