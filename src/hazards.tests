@@ -152,30 +152,42 @@ fn working_orders(crews: Str) -> List<Bool> {
   List.filled_by(3, at => rehearsal.rehearse(plan, at + 1).failures().is_empty())
 }
 
+// A shuffle can fail by luck, so this shows whether the search found the clash.
+fn drain_lead(crews: Str) -> Lead? {
+  plan = drain_plan(crews)
+  find(plan, rehearsal.rehearse(plan).log)
+}
+
 const extends = "extends pump to drain"
 
 test "a permit can't be extended while another crew has the point's last lock off" {
-  expect working_orders(
-    drain_crew("ed", ["unlocks drain", "locks drain"], ["locks drain"])
-      + drain_crew("ann", [extends, "closes pump"])
-  ) == [true, true, false]
+  crews = drain_crew("ed", ["unlocks drain", "locks drain"], ["locks drain"])
+    + drain_crew("ann", [extends, "closes pump"])
+  expect working_orders(crews) == [true, true, false]
+  expect drain_lead(crews) == [StepId { crew: 1, step: 2 }, StepId { crew: 2, step: 1 }]
+}
+
+test "two crews can't both count on the other's lock at a point that was added earlier" {
+  relocks: List<Str> = ["unlocks drain", "locks drain"]
+  expect drain_lead(
+    drain_crew("ed", relocks, ["locks drain", extends])
+      + drain_crew("ann", relocks, ["locks drain"])
+  ) == [StepId { crew: 1, step: 3 }, StepId { crew: 2, step: 2 }]
 }
 
 test "a permit can't be extended in a minute when another crew closes it and opens it again" {
-  expect working_orders(
+  crews =
     drain_crew("ann", [extends], ["locks drain"]) + drain_crew("ed", ["closes pump", "opens pump"])
-  ) == [true, true, false]
+  expect working_orders(crews) == [true, true, false]
+  expect drain_lead(crews) == [StepId { crew: 2, step: 1 }, StepId { crew: 1, step: 2 }]
 }
 
 test "a lead allows for what was done to a permit before it was extended to the point" {
-  plan = drain_plan(
-    drain_crew("ann", ["opens pump", extends, "closes pump"], ["locks drain", "closes pump"])
-      + drain_crew("ed", ["opens pump", "closes pump"])
-  )
+  crews = drain_crew("ann", ["opens pump", extends, "closes pump"], ["locks drain", "closes pump"])
+    + drain_crew("ed", ["opens pump", "closes pump"])
 
   // The drain's history only shows that ed opens what ann has closed, but both start by opening it.
-  expect find(plan, rehearsal.rehearse(plan).log)
-    == [StepId { crew: 1, step: 3 }, StepId { crew: 2, step: 1 }]
+  expect drain_lead(crews) == [StepId { crew: 1, step: 3 }, StepId { crew: 2, step: 1 }]
 }
 
 test "order 3 fails if another crew can be on a permit with no lock on the added point" {
