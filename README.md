@@ -69,6 +69,7 @@ A script that was cut off after some of its steps can't be told from one that co
 | `HH:MM shift ends` | The whole crew goes off shift, except a worker who was kept back. |
 | `HH:MM ann locks POINT...` or `unlocks` | ann applies or removes her own lock, at each point in turn. |
 | `HH:MM ann opens PERMIT...` or `closes` | Work under each permit begins or ends. |
+| `HH:MM ann extends PERMIT to POINT...` | The open permit gains each point in turn. |
 | `HH:MM ann signs on PERMIT...` or `signs off` | ann starts or stops working under each permit in turn. |
 
 A worker whose handover or departure was refused is kept back. They stay on shift until a `shift` line names them again, so that the fault is reported once. That line can hand them over, or put them on the new shift, which they then leave like anyone else.
@@ -114,14 +115,31 @@ Permits still open: seal
   line 8, day 1 19:00, crew operations: olga can't close seal: it's still in use by cy
 ```
 
-A sheet shows every failed attempt to open, close, sign on to or sign off its permit. A sign-on that fails for missing locks is also shown in those points' histories. Anyone who is still signed on when the script ends is listed, which isn't a failure.
+A sheet shows every failed attempt to open, close, extend, sign on to or sign off its permit. A sign-on that fails for missing locks is also shown in those points' histories. Anyone who is still signed on when the script ends is listed, which isn't a failure.
+
+## Extending a permit
+When a job grows, any worker on shift can write one more point on its open permit, whatever their crew:
+
+```
+  08:50 ann locks drain
+  09:00 ann extends seal to drain
+```
+
+From that step on, the permit covers the point as if its `permit` line had listed it last, even if it's closed and opened again. Extending changes no lock, and signs nobody on or off. So lock the point first: it needs someone's lock, and the own lock of everyone who is signed on to the permit.
+
+The point's history gets the row `permit seal is extended to it`. If the permit has a sheet, that gets `ann extends it to drain`, but extending doesn't give it one. A refused extension is shown in the same places, and the list of failures gives the first of these reasons that applies:
+1. `ann isn't on shift`
+2. `it isn't open`
+3. `it already covers drain`
+4. `there's no lock on drain`
+5. `bo is signed on and has no lock on drain`, which names everyone who lacks one
 
 ## Crews that act in the same minute
 A procedure may work only if one crew happens to go first. So when crews share a minute, the script is rehearsed in 20 orders, and a step that fails in any of them is flagged, with that order's number. Order 1 takes the crews as they're listed, order 2 takes them in reverse, and the rest shuffle their steps together, with every order equally likely. The same script and options always give the same report.
 
 Order 3 isn't left to chance. If order 1 works, lockout works out whether any order at all makes a step fail, and steers order 3 into that failure. So a script only passes if it works in every order. A script that fails may have more faults than are listed, so mend those and rehearse it again.
 
-Crews can sign on to and off an open permit in the same minute. But if one crew opens or closes a permit in the minute when another signs on or off it, some order fails.
+Crews can sign on to and off an open permit in the same minute. But if one crew opens or closes a permit in the minute when another signs on or off it or extends it, some order fails. So does extending a permit in a minute when another crew has someone on it, even for a moment, who has no lock on the new point.
 
 - `--order N` prints the history for order N, in place of order 1.
 - `--tries N` tries orders 1 to N. More tries may list more of a failing script's faults at once. With fewer than 3, a script that can fail may pass.
@@ -136,10 +154,11 @@ Proved, before and after every step, and between a handover's stages:
 Proved of each step on the site:
 - Locking and unlocking put on or take off that worker's lock, and no other.
 - Signing on or off adds or removes that worker on that permit, and nobody else.
+- An extension adds that one point to the end of that one permit, and changes no other permit. No step takes a point off a permit.
 - A handover moves all of the outgoing worker's locks and permits to the replacement and touches nobody else's, or else changes nothing. The replacement's locks are all on before any come off, which is also checked at run time. The replacement is on all of the permits before the outgoing worker signs off any.
 - A refused step changes nothing, and each kind of step is refused in just the cases that NOTES.md lists.
-- A refusal gives the first of those reasons that applies. Where it lists points, they're all of those at fault and no others. For a last lock, it names the first open permit that covers the point, and for a worker who is signed on, the first of their permits that does. For a permit in use, it names everyone who is on it, sorted.
-- Only locking, unlocking and handing over change the locks. Only opening or closing a permit changes whether it's open. Only signing and handing over change who is signed on. A worker comes on or goes off shift only by their own arrival, departure or handover.
+- A refusal gives the first of those reasons that applies. Where it lists points, they're all of those at fault and no others. For a last lock, it names the first open permit that covers the point, and for a worker who is signed on, the first of their permits that does. For a permit in use, it names everyone who is on it, sorted, and for an extension, just those who lack a lock.
+- Only locking, unlocking and handing over change the locks. Only opening or closing a permit changes whether it's open, and only extending changes what it covers. Only signing and handing over change who is signed on. A worker comes on or goes off shift only by their own arrival, departure or handover.
 - A site starts empty, a new point has no locks, and a new permit is closed, with nobody on it. Adding one leaves the locks, the other permits and the shift alone.
 
 Proved of the desk, which is the only code that changes the site during a rehearsal:
@@ -152,7 +171,7 @@ The proofs don't cover how a script's steps reach the desk, how its answers are 
 
 Only tested:
 - That crews who act at once get the answers and counts of locks and workers of some sequential order of their steps, and never see a handover half done.
-- Reading the script, giving each of its steps to the desk in order of time, the histories and sheets, putting a refusal into words, that a sound script passes, and the other exit codes. Scripts of up to three crews and three points are drawn at random, with and without signing, some of them cut off after each line in turn, and the command's whole output is compared with a plain model's (src/model.tests).
+- Reading the script, giving each of its steps to the desk in order of time, the histories and sheets, putting a refusal into words, that a sound script passes, and the other exit codes. Scripts of up to three crews and three points are drawn at random, with and without signing and extending, some of them cut off after each line in turn, and the command's whole output is compared with a plain model's (src/model.tests).
 - The search of other orders, on drawn scripts with up to five steps in shared minutes. There 700 tries reach every order, and flag just the steps that fail in one. Each order that a report names is the first to give that failure under `--order`.
 - That a script only passes if it works in every order. Drawn scripts of up to three crews, with busy minutes, are compared with a model that follows all of their orders.
-- Size: two weeks of 200 crews and 2,000 points, which is 62,800 steps, take under 3 seconds for all 20 orders. Scripts with 150,000 points, permits or workers, or 50,000 crews, take a few seconds for 3 orders, with or without signing. Unlocking only slows down if a worker who is on thousands of permits keeps unlocking a point that thousands of other open permits cover.
+- Size: two weeks of 200 crews and 2,000 points, which is 62,800 steps, take under 3 seconds for all 20 orders. Scripts with 150,000 points, permits or workers, or 50,000 crews, take a few seconds for 3 orders, with or without signing and extending. Unlocking only slows down if a worker who is on thousands of permits keeps unlocking a point that thousands of other open permits cover.
