@@ -125,7 +125,7 @@ When a job grows, any worker on shift can write one more point on its open permi
   09:00 ann extends seal to drain
 ```
 
-From that step on, the permit covers the point as if its `permit` line had listed it last, even if it's closed and opened again. Extending changes no lock, and signs nobody on or off. So lock the point first: it needs someone's lock, and the own lock of everyone who is signed on to the permit.
+From that step on, the permit covers the point as if its `permit` line had listed it last, even if it's closed and opened again. Extending changes no lock, and signs nobody on or off. So lock the point first: it needs at least one lock, and everyone who is signed on to the permit needs their own there.
 
 The point's history gets the row `permit seal is extended to it`. If the permit has a sheet, that gets `ann extends it to drain`, but extending doesn't give it one. A refused extension is shown in the same places, and the list of failures gives the first of these reasons that applies:
 1. `ann isn't on shift`
