@@ -145,9 +145,11 @@ Crews can sign on to and off an open permit in the same minute. But if one crew 
 - `--tries N` tries orders 1 to N. More tries may list more of a failing script's faults at once. With fewer than 3, a script that can fail may pass.
 
 ## What's proved, and what's tested
+The proofs are about the site, which is the program's record of the points, the locks, the permits and who is on shift. A step that would break a rule is refused, so these hold even for a script that fails.
+
 Proved, before and after every step, and between a handover's stages:
 - A point that an open permit covers has at least one lock.
-- Whoever is signed on to a permit has their own lock on every point that it covers, and it's open.
+- Whoever is signed on to a permit has their own lock on every point that it covers, and the permit is open.
 - No hasp holds more locks than it has holes.
 - Every lock belongs to a worker who is on shift.
 
@@ -155,23 +157,24 @@ Proved of each step on the site:
 - Locking and unlocking put on or take off that worker's lock, and no other.
 - Signing on or off adds or removes that worker on that permit, and nobody else.
 - An extension adds that one point to the end of that one permit, and changes no other permit. No step takes a point off a permit.
-- A handover moves all of the outgoing worker's locks and permits to the replacement and touches nobody else's, or else changes nothing. The replacement's locks are all on before any come off, which is also checked at run time. The replacement is on all of the permits before the outgoing worker signs off any.
+- A handover moves all of the outgoing worker's locks and permits to the replacement and touches nobody else's, or else changes nothing. The replacement's locks are all on before any come off, and the replacement is on all of the permits before the outgoing worker signs off any.
 - A refused step changes nothing, and each kind of step is refused in just the cases that NOTES.md lists.
-- A refusal gives the first of those reasons that applies. Where it lists points, they're all of those at fault and no others. For a last lock, it names the first open permit that covers the point, and for a worker who is signed on, the first of their permits that does. For a permit in use, it names everyone who is on it, sorted, and for an extension, just those who lack a lock.
+- A refusal gives the first of those reasons that applies. Where it lists points or workers, they're all of those at fault and no others. If several permits stop an unlocking for that reason, it names the one that's declared first.
 - Only locking, unlocking and handing over change the locks. Only opening or closing a permit changes whether it's open, and only extending changes what it covers. Only signing and handing over change who is signed on. A worker comes on or goes off shift only by their own arrival, departure or handover.
-- A site starts empty, a new point has no locks, and a new permit is closed, with nobody on it. Adding one leaves the locks, the other permits and the shift alone.
+- A site starts empty, a new point has no locks, and a new permit is closed, with nobody on it. Declaring a point or a permit leaves the locks, the other permits and the shift alone.
 
-Proved of the desk, which is the only code that changes the site during a rehearsal:
-- It passes each step that it's given to the site just once, with the same workers, point or permit, and refuses it if and only if the site does.
+Proved of the desk, which is the code that takes the crews' steps to the site:
+- Nothing else changes the site during a rehearsal.
+- It takes each step that it's given just once, with the same workers, point and permit, and refuses it if and only if the site does.
 
 Proved of the exit code:
 - A rehearsal only gets exit code 0 if it recorded at least one step, none of its steps is recorded as refused, and the search of other orders reported no failure.
 
-The proofs don't cover how a script's steps reach the desk, how its answers are recorded, or the search. They also don't rule out a panic, as from a point or a permit that the site doesn't have, or a permit that covers no point. Reading the script refuses those, which is only tested.
+So it isn't proved that a script which passes is sound. The proofs don't cover reading the script, giving its steps to the desk in order of time, the search of other orders, or how the site's answers get into the report. Nor do they rule out a crash, as from an undeclared point or permit, or a permit that covers no point. Such a script is refused when it's read, which is only tested.
 
 Only tested:
 - That crews who act at once get the answers and counts of locks and workers of some sequential order of their steps, and never see a handover half done.
 - Reading the script, giving each of its steps to the desk in order of time, the histories and sheets, putting a refusal into words, that a sound script passes, and the other exit codes. Scripts of up to three crews and three points are drawn at random, with and without signing and extending, some of them cut off after each line in turn, and the command's whole output is compared with a plain model's (src/model.tests).
 - The search of other orders, on drawn scripts with up to five steps in shared minutes. There 700 tries reach every order, and flag just the steps that fail in one. Each order that a report names is the first to give that failure under `--order`.
 - That a script only passes if it works in every order. Drawn scripts of up to three crews, with busy minutes, are compared with a model that follows all of their orders.
-- Size: two weeks of 200 crews and 2,000 points, which is 62,800 steps, take under 3 seconds for all 20 orders. Scripts with 150,000 points, permits or workers, or 50,000 crews, take a few seconds for 3 orders, with or without signing and extending. Unlocking only slows down if a worker who is on thousands of permits keeps unlocking a point that thousands of other open permits cover.
+- Size: two weeks of 200 crews and 2,000 points, which is 62,800 steps, take under 3 seconds for all 20 orders. Scripts with 150,000 points, permits or workers, or 50,000 crews, take a few seconds for 3 orders, with or without signing and extending. Unlocking a point over and over slows down if thousands of open permits cover it, and either it's the last lock or the worker is on thousands of other permits.
