@@ -1124,3 +1124,54 @@ test "an extension is refused if anyone could then work on a point that isn't sa
     expect run_command("", input) == CommandResult { exit_code: 1, stdout }
   })
 }
+
+fn expect_mistake(input: Str, problem: Str) {
+  with_tool(() => {
+    expect run_command("", input) == CommandResult { exit_code: 2, stderr: "lockout: {problem}\n" }
+  })
+}
+
+test "time can't run backward after a shift line that changes nobody" with scenarios {
+  input = """
+    point breaker holes 3
+    permit seal covers breaker
+    crew fitters
+      06:00 shift ann
+      06:10 ann locks breaker
+      06:20 ann opens seal
+      06:30 ann signs on seal
+      18:00 shift ann
+      07:00 ann signs off seal
+    crew operations
+      05:30 shift olga
+      19:00 olga closes seal
+    """
+  expect_mistake(
+    input,
+    "line 9: day 1 07:00 is before the crew's last step, at day 1 18:00. Is a `day` line missing?",
+  )
+}
+
+test "days can't run backward between two lines that give no step" with scenarios {
+  input = """
+    point breaker holes 3
+    crew fitters
+      06:00 shift ann
+      06:10 ann locks breaker
+      day 3
+      06:00 shift ann
+      day 2
+      07:00 shift ann
+    """
+  expect_mistake(
+    input,
+    "line 8: day 2 07:00 is before the crew's last step, at day 3 06:00. Is a `day` line missing?",
+  )
+}
+
+test "time can't run backward before a crew's first step" with scenarios {
+  expect_mistake(
+    "crew fitters\n  18:00 shift ends\n  06:00 shift ann\n",
+    "line 3: day 1 06:00 is before the crew's last step, at day 1 18:00. Is a `day` line missing?",
+  )
+}
