@@ -7,8 +7,18 @@ import ./site { Holes, PermitId, PointId, Site, Worker }
 // `site` is how things stand at the start, with no locks on and nobody on shift.
 pub data Script { site: Site, crews: List<Crew> }
 
-// A crew's steps are in order of time. One line of the script may give several of them.
-pub data Crew { name: Text, steps: List<Step> = [] }
+// `line_times` has the time of each of the crew's timed lines, which may give several steps or
+// none.
+pub type Crew {
+  pub readonly name: Text,
+  pub readonly line_times: List<Time> = [],
+  pub readonly steps: List<Step> = [],
+}
+  // A crew's time never runs backward, from line to line or from step to step.
+  claim @line_times.is_sorted()
+  claim every at in 1..@steps.size { @steps[at - 1].time <= @steps[at].time }
+  claim if @steps.last() is some(step) { @line_times.last() is some(last) and step.time <= last }
+
 pub data Step { time: Time, line_number: Int, action: Action }
 
 pub data InvalidScript { line_number: Int, message: Text }
@@ -153,8 +163,14 @@ fn Parser.add_steps(edit self, time_text: Str, words: [Str]) {
     )
   }
 
-  steps = actions.map(action => Step { time, line_number: @line_number, action })
-  @crew().steps.append(steps)
+  @crew().add_line(time, @line_number, actions)
+}
+
+fn Crew.add_line(edit self, time: Time, line_number: Int, actions: [Action]) {
+  proved require if @line_times.last() is some(last) { last <= time }
+
+  @line_times.push(time)
+  @steps.append(actions.map(action => Step { time, line_number, action }))
 }
 
 // Returns the actions that replace the crew's shift with a new one, in which each entry is a worker

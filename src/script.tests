@@ -190,3 +190,40 @@ test "a # before any word comments out the rest of its line, or the script is re
     }
   }
 }
+
+// Either `shift` line gives no step if it comes twice running, and nor does `shift ends` at first.
+type Words = shift_worker | shift_ends | locks
+data TimedLine { starts_crew: Bool, is_day_2: Bool, is_evening: Bool, words: Words }
+
+test "a script is refused at the first line that's earlier than one above it in its crew" (
+  lines: List<TimedLine>,
+) {
+  var text: List<Text> = ["point breaker holes 3"], hours = List<Int>(), crew = 0
+  var has_worker = false
+  for at, line in lines {
+    if at == 0 or line.starts_crew {
+      crew += 1
+      text.push("crew c{crew}")
+      hours.clear()
+      has_worker = false
+    }
+
+    (day, hour) = (if line.is_day_2 { 2 } else { 1 }, if line.is_evening { 18 } else { 6 })
+    words = match line.words {
+      :shift_ends => "shift ends"
+      :locks if has_worker => "w{crew} locks breaker"
+      :shift_worker | :locks => "shift w{crew}"
+    }
+
+    has_worker = has_worker or line.words != :shift_ends
+    text.extend(["day {day}", "{hour}:00 {words}"])
+    refused_line = problem_in(text.join("\n"))?.line_number
+    if hours.any(earlier => day * 24 + hour < earlier) {
+      expect (text, refused_line) == (text, some(text.size))
+      return
+    }
+
+    expect (text, refused_line) == (text, none)
+    hours.push(day * 24 + hour)
+  }
+}
