@@ -14,6 +14,7 @@
 8. Exit code 0 from a rehearsal means that at least one step was rehearsed and that none failed.
 9. Whoever is signed on to a permit has their own lock on every point that it covers, and it's open, at every step, even in the middle of a handover.
 10. An extension adds that one point to that one permit. It changes no lock, and signs nobody on or off.
+11. In a script that's rehearsed, no crew's time ever runs backward.
 
 ## Other rules
 - Coming on shift is never refused. Any other step is refused if its worker isn't on shift, or in these cases:

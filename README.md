@@ -72,6 +72,8 @@ A script that was cut off after some of its steps can't be told from one that co
 | `HH:MM ann extends PERMIT to POINT...` | The open permit gains each point in turn. |
 | `HH:MM ann signs on PERMIT...` or `signs off` | ann starts or stops working under each permit in turn. |
 
+A timed line, which is one that starts with `HH:MM`, can't be earlier by day and time than its crew's previous one, even if either gives no step. Equal times are fine.
+
 A worker whose handover or departure was refused is kept back. They stay on shift until a `shift` line names them again, so that the fault is reported once. That line can hand them over, or put them on the new shift, which they then leave like anyone else.
 
 A name is one word, with no commas and no `#` at its start, and its case matters. It has to be declared, or be in a `shift` line, before it's used. A word that starts with `#` begins a comment. A script is UTF-8, and its lines end in LF or CR LF.
@@ -167,10 +169,13 @@ Proved of the desk, which is the code that takes the crews' steps to the site:
 - Nothing else changes the site during a rehearsal.
 - It takes each step that it's given just once, with the same workers, point and permit, and refuses it if and only if the site does.
 
+Proved of reading the script:
+- The times that are recorded for a crew's lines never run backward, and nor do those of its steps. That each timed line is recorded, with the day and time that it says, is only tested.
+
 Proved of the exit code:
 - A rehearsal only gets exit code 0 if it recorded at least one step, none of its steps is recorded as refused, and the search of other orders reported no failure.
 
-So it isn't proved that a script which passes is sound. The proofs don't cover reading the script, giving its steps to the desk in order of time, the search of other orders, or how the site's answers get into the report. Nor do they rule out a crash, as from an undeclared point or permit, or a permit that covers no point. Such a script is refused when it's read, which is only tested.
+So it isn't proved that a script which passes is sound. The proofs don't cover the rest of reading the script, giving its steps to the desk in order of time, the search of other orders, or how the site's answers get into the report. Nor do they rule out a crash, as from an undeclared point or permit, or a permit that covers no point. Such a script is refused when it's read, which is only tested.
 
 Only tested:
 - That crews who act at once get the answers and counts of locks and workers of some sequential order of their steps, and never see a handover half done.

@@ -7,8 +7,7 @@ import ./site { Holes, PermitId, PointId, Site, Worker }
 // `site` is how things stand at the start, with no locks on and nobody on shift.
 pub data Script { site: Site, crews: List<Crew> }
 
-// `line_times` has the time of each of the crew's timed lines, which may give several steps or
-// none.
+// `line_times` has the time of each timed line. One line may give several steps, or none.
 pub type Crew {
   pub readonly name: Text,
   pub readonly line_times: List<Time> = [],
@@ -138,8 +137,8 @@ fn Parser.add_steps(edit self, time_text: Str, words: [Str]) {
     "expected point, permit, crew, day or a time like 06:30, and not {time_text}"
   )
   if @crews.is_empty() { fail @problem("a step has to come after a `crew` line") }
-  if @crew().steps.last() is some(last) and time < last.time {
-    fail @problem("{time} is before the crew's last step, at {last.time}. Is a `day` line missing?")
+  if @crew().line_times.last() is some(last) and time < last {
+    fail @problem("{time} is before the crew's last step, at {last}. Is a `day` line missing?")
   }
 
   actions = match words {
