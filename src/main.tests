@@ -1175,3 +1175,19 @@ test "time can't run backward before a crew's first step" with scenarios {
     "line 3: day 1 06:00 is before the crew's last step, at day 1 18:00. Is a `day` line missing?",
   )
 }
+
+test "a name that's written as `valve #2` doesn't drop the rest of its line" with scenarios {
+  input = """
+    point valve holes 2
+    point breaker holes 3
+    permit seal covers valve #2 breaker
+    crew fitters
+      06:00 shift ann
+      06:10 ann locks valve
+      06:20 ann opens seal
+    """
+  expect_mistake(
+    input,
+    "line 3: a name can't start with #, as #2 does. To write a comment, put a space after the #",
+  )
+}
