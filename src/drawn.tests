@@ -298,7 +298,7 @@ fn write(edit rng: Rng, layout: Layout, crews: [Crew], lines: [Line]) -> Drawn {
       }
 
       time = model.clock_text(line.minute).trim_prefix(pick(edit rng, ["", "0"]))
-      comment = pick(edit rng, ["", "", " #fuse"])
+      comment = pick(edit rng, ["", "", " # fuse"])
       text.push("{pick(edit rng, ["", "  ", "\t"])}{time} {line.words}{comment}")
       for deed in line.deeds {
         steps.push(Step { crew: crew.name, line_number: text.size, minute: line.minute, deed })

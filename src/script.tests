@@ -191,6 +191,32 @@ test "a # before any word comments out the rest of its line, or the script is re
   }
 }
 
+fn script_in(text: Str) -> Script? {
+  parse(text) catch _ { none }
+}
+
+fn with_line(lines: [Str], at: Int, words: [Str]) -> Text {
+  (lines[..at] + [words.join(" ")[..]] + lines[at + 1..]).join("\n")
+}
+
+test "words are only dropped from a line that starts with #, or after a # by itself" (seed: u64) {
+  text = drawn.draw_race(seed, :extending).text
+  lines = text.lines()
+  mark = each("#", "#2", "##", "#fuse")
+  for at, line in lines {
+    words = line.words().list()
+    for gap in 0..=words.size {
+      marked = with_line(lines, at, words[..gap] + [mark] + words[gap..])
+      if gap == 0 or mark == "#" or words[..gap].has("#") {
+        cut_off = with_line(lines, at, words[..gap])
+        expect (marked, script_in(marked)) == (marked, script_in(cut_off))
+      } else {
+        expect (marked, problem_in(marked)?.line_number) == (marked, some(at + 1))
+      }
+    }
+  }
+}
+
 // Either `shift` line gives no step if it comes twice running, and nor does `shift ends` at first.
 type Words = shift_worker | shift_ends | locks
 data TimedLine { starts_crew: Bool, is_day_2: Bool, is_evening: Bool, words: Words }
