@@ -76,7 +76,9 @@ A timed line, which is one that starts with `HH:MM`, can't be earlier by day and
 
 A worker whose handover or departure was refused is kept back. They stay on shift until a `shift` line names them again, so that the fault is reported once. That line can hand them over, or put them on the new shift, which they then leave like anyone else.
 
-A name is one word, with no commas and no `#` at its start, and its case matters. It has to be declared, or be in a `shift` line, before it's used. A word that starts with `#` begins a comment. A script is UTF-8, and its lines end in LF or CR LF.
+A name is one word, with no commas and no `#` at its start, and its case matters. It has to be declared, or be in a `shift` line, before it's used. A script is UTF-8, and its lines end in LF or CR LF.
+
+A line whose first word starts with `#` is a comment. After other words, only a `#` that's a word by itself begins one, and any other word before it that starts with `#` is a mistake. So `pump#2` is a name, and `valve #2` is refused. But `valve # 2` can't be told from a comment, so the rest of that line is dropped.
 
 ## Signing on and off
 Signing on says who has their hands in the machine. A worker can only sign on to a permit that's open, and needs their own lock on each of its points. Until they sign off, they can't take those locks off or go off shift, and neither they nor anyone else can close the permit. Workers of any crews may share a permit, and one worker may be on several. Opening a permit signs nobody on, and an open permit may have nobody on it.

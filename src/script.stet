@@ -61,10 +61,12 @@ fn has_inner_break(line: Str) -> Bool {
     .any(char => char is '\r' | '\u{b}' | '\u{c}' | '\u{85}' | '\u{2028}' | '\u{2029}')
 }
 
-// A comment begins with a word that starts with #, so that a name such as pump#2 can have one.
+// Returns the words before any comment. After other words, only a # by itself begins one, since
+// `valve #2` may be meant as a name.
 fn words_of(line: Str) -> List<Str> {
   var words = unicode.words(line)
-  if words.find_where(word => word.starts_with("#")) is some(at) { words.truncate(at) }
+  if words.first() is some(first) and first.starts_with("#") { return [] }
+  if words.find("#") is some(at) { words.truncate(at) }
   words
 }
 
@@ -73,6 +75,12 @@ fn Parser.problem(self, message: Str) -> InvalidScript {
 }
 
 fn Parser.read_line(edit self, words: [Str]) {
+  if words.first_where(word => word.starts_with("#")) is some(word) {
+    fail @problem(
+      "a name can't start with #, as {word} does. To write a comment, put a space after the #"
+    )
+  }
+
   match words {
     [] => {}
     ["point", name, "holes", holes] => @add_point(name, holes)
