@@ -1191,3 +1191,26 @@ test "a name that's written as `valve #2` doesn't drop the rest of its line" wit
     "line 3: a name can't start with #, as #2 does. To write a comment, put a space after the #",
   )
 }
+
+test "a `day` line above a `crew` line isn't ignored" with scenarios {
+  input = """
+    point breaker holes 3
+    permit seal covers breaker
+    crew fitters
+      06:00 shift ann
+      06:10 ann locks breaker
+      06:20 ann opens seal
+      18:00 ann closes seal
+      18:10 ann unlocks breaker
+    day 2
+    crew riggers
+      07:00 shift ed
+      07:10 ed locks breaker
+      07:20 ed signs on seal
+      09:00 ed signs off seal
+    """
+  expect_mistake(
+    input,
+    "line 10: the `day` line above has no timed line after it. `day` goes below `crew`",
+  )
+}
