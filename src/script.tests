@@ -253,3 +253,41 @@ test "a script is refused at the first line that's earlier than one above it in 
     hours.push(day * 24 + hour)
   }
 }
+
+type LineKind = day | crew | step | no_step | point | comment
+
+// The days only go up, so a `day` line can't make a later line a mistake by its time.
+test "the next timed line is on a `day` line's day, unless a `crew` line is refused first" (
+  kinds: List<LineKind>,
+) {
+  var text: List<Text> = ["crew first"], days: List<List<Int>> = [[]], day = 1
+  for at, kind in kinds {
+    text.push(match kind {
+      :day => "day {at + 1}"
+      :crew => "crew c{at}"
+      :step => "06:00 shift w{at}"
+      :no_step => "06:00 shift ends"
+      :point => "point p{at} holes 1"
+      :comment => "# 06:00 shift ends"
+    })
+
+    latest = kinds[..at].last_where(earlier => earlier is :day | :step | :no_step)
+    if kind == :crew and latest == :day {
+      expect (text, problem_in(text.join("\n"))?.line_number) == (text, some(text.size))
+      return
+    }
+
+    match kind {
+      :day => day = at + 1
+      :crew => {
+        days.push([])
+        day = 1
+      }
+      :step | :no_step => days[days.size - 1].push(day)
+      :point | :comment => {}
+    }
+
+    crews = parse(text.join("\n")).crews
+    expect (text, crews.map(crew => crew.line_times.map(time => Int(time.day)))) == (text, days)
+  }
+}
