@@ -74,6 +74,8 @@ A script that was cut off after some of its steps can't be told from one that co
 
 A timed line, which is one that starts with `HH:MM`, can't be earlier by day and time than its crew's previous one, even if either gives no step. Equal times are fine.
 
+A `day` line goes below its `crew` line. So a `crew` line is a mistake if a `day` line comes before it with no timed line between them. Two `day` lines in a row, or one at the script's end, are fine.
+
 A worker whose handover or departure was refused is kept back. They stay on shift until a `shift` line names them again, so that the fault is reported once. That line can hand them over, or put them on the new shift, which they then leave like anyone else.
 
 A name is one word, with no commas and no `#` at its start, and its case matters. It has to be declared, or be in a `shift` line, before it's used. A script is UTF-8, and its lines end in LF or CR LF.

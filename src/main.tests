@@ -1214,3 +1214,35 @@ test "a `day` line above a `crew` line isn't ignored" with scenarios {
     "line 10: the `day` line above has no timed line after it. `day` goes below `crew`",
   )
 }
+
+test "equal times, comments and spare `day` lines aren't mistakes" with scenarios {
+  input = """
+    #Spring shutdown
+    point pump#2 holes 2  # Not pump #1.
+    permit seal covers pump#2 #
+    crew fitters
+      06:00 shift ann
+      06:00 shift ann
+      06:00 ann locks pump#2
+      #06:30 ann unlocks pump#2
+      19:20 shift ann
+    crew riggers
+      day 2
+      day 2
+      07:00 shift ed
+      07:20 ed opens seal
+      day 3
+    """
+  stdout = """
+    pump#2 (2 holes)
+      day 1 06:00  1 lock  ann locks
+      day 2 07:20  1 lock  permit seal opens
+      Still locked by ann.
+
+    Permits still open: seal
+
+    No step failed, out of 4.
+
+    """
+  with_tool(() => { expect run_command("", input) == CommandResult { stdout } })
+}

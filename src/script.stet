@@ -36,6 +36,8 @@ type Parser {
   // The day that the latest crew has reached, and the workers on its latest shift line.
   day: Day = 1,
   roster: Set<Worker> = Set(),
+  // Whether there's been a `day` line since the last timed line.
+  is_day_unused: Bool = false,
 }
 
 pub fn parse(input: [u8]) -> Script {
@@ -128,6 +130,10 @@ fn Parser.add_permit(edit self, name: Str, point_names: [Str]) {
 fn Parser.add_crew(edit self, name: Str) {
   @check_name(name)
   if not @crew_names.add(name) { fail @problem("there's already a crew called {name}") }
+  if @is_day_unused {
+    fail @problem("the `day` line above has no timed line after it. `day` goes below `crew`")
+  }
+
   @crews.push(Crew { name })
   @day = 1
   @roster.clear()
@@ -136,6 +142,7 @@ fn Parser.add_crew(edit self, name: Str) {
 fn Parser.set_day(edit self, number: Str) {
   if @crews.is_empty() { fail @problem("a day has to come after a `crew` line") }
   @day = parse_day(number) else fail @problem("expected a day from 1 up, and not {number}")
+  @is_day_unused = true
 }
 
 fn parse_day(text: Str) -> Day? { Day.of(try text.parse_digits(10)) }
@@ -171,6 +178,7 @@ fn Parser.add_steps(edit self, time_text: Str, words: [Str]) {
   }
 
   @crew().add_line(time, @line_number, actions)
+  @is_day_unused = false
 }
 
 fn Crew.add_line(edit self, time: Time, line_number: Int, actions: [Action]) {
