@@ -1,7 +1,7 @@
 # Notes
 
 ## Open questions
-- Are these the right words for two refusals that the ticket on extending doesn't list? An extension to a point with no lock would break rule 1, so it's refused with `there's no lock on drain`. One to a point that a signed-on worker hasn't locked would break rule 9, so it's refused with `bo is signed on and has no lock on drain`. Both come after the ticket's own reasons.
+None.
 
 ## Rules that must always hold
 1. A point that an active permit covers never has zero locks, at any step, even in the middle of a handover.
@@ -15,6 +15,7 @@
 9. Whoever is signed on to a permit has their own lock on every point that it covers, and it's open, at every step, even in the middle of a handover.
 10. An extension adds that one point to that one permit. It changes no lock, and signs nobody on or off.
 11. In a script that's rehearsed, no crew's time ever runs backward.
+12. A warning never changes the exit code, or the rest of the report.
 
 ## Other rules
 - Coming on shift is never refused. Any other step is refused if its worker isn't on shift, or in these cases:
@@ -39,4 +40,5 @@
 - A worker belongs to one crew, and hands over only within it, which rule 7's search relies on. No worker can be called `shift`, `for` or `ends`.
 - Names are compared character by character, so two that look alike, such as an accent typed in two ways, are different names. Any Unicode space separates words.
 - Locks that are still on, permits that are still open and workers who are still signed on when the script ends are listed, but aren't failures, since a script may cover only part of a shutdown.
-- A script with a mistake in it isn't rehearsed, and only its first mistake is reported. That it has no steps is only reported if it has no other mistake.
+- Only a report with exit code 0 gets warnings. The one about `--tries` doesn't depend on `--order`, so `--order 3 --tries 1` gets it too.
+- A script with a mistake in it isn't rehearsed, and only its first mistake is reported. That it has no steps is only reported if it has no other mistake. So a `day` line above the first `crew` line is reported at its own line, and not at the `crew` line.
