@@ -150,6 +150,17 @@ Crews can sign on to and off an open permit in the same minute. But if one crew 
 - `--order N` prints the history for order N, in place of order 1.
 - `--tries N` tries orders 1 to N. More tries may list more of a failing script's faults at once. With fewer than 3, a script that can fail may pass.
 
+## Warnings
+A script that passes may get warnings, which come last in its report, after a blank line. They don't change the exit code or the rest of the report, and a script that fails gets none.
+
+A script may cover only part of a shutdown, so a crew that just stops isn't a failure. But it gets a warning if its last timed line is more than 12 hours before the script's latest, and any of its workers has a lock on at the end. Timed lines that give no step count too.
+
+```
+Warning: crew fitters stops at day 1 06:10, with locks left on by ann, bo. Is a handover missing?
+```
+
+lockout doesn't know how long a shift is, so it misses a handover that's forgotten between a crew's lines, or near the script's end.
+
 ## What's proved, and what's tested
 The proofs are about the site, which is the program's record of the points, the locks, the permits and who is on shift. A step that would break a rule is refused, so these hold even for a script that fails.
 

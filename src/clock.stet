@@ -11,6 +11,12 @@ pub Time is Shown {
   fn text(self) -> Text { "day {@day} {@hour.zero_pad(2)}:{@minute.zero_pad(2)}" }
 }
 
+// The days go as high as an Int does, so this may not fit in one.
+pub fn Time.minutes_until(self, later: Time) -> i128 {
+  hours = i128(later.day - @day) * 24 + later.hour - @hour
+  hours * 60 + later.minute - @minute
+}
+
 // Reads a time of day, such as 06:30 or 6:30.
 pub fn Time.parse(day: Day, text: Str) -> Time? {
   (hours, some(minutes)) = text.cut(':') else return none

@@ -1,7 +1,7 @@
 // Draws scripts at random, each as its text and as the steps that the model takes it to mean.
 // Steps that are drawn blindly nearly all fail, so most are redrawn until the model allows them.
 import random { Rng }
-import ./model { Deed, Layout, Permit, Point, Procedure, Step, World }
+import ./model { Deed, Layout, Permit, Point, Procedure, Step, TimedLine, World }
 
 pub data Drawn { text: Text, procedure: Procedure }
 
@@ -286,7 +286,7 @@ fn write(edit rng: Rng, layout: Layout, crews: [Crew], lines: [Line]) -> Drawn {
     text.push("permit {permit.name} covers {permit.covers.join(" ")}")
   }
 
-  var procedure = Procedure { layout, crews: [] }
+  var procedure = Procedure { layout, crews: [], timed_lines: [] }
   for crew in crews {
     text.push("crew {crew.name}")
     var day = 1, steps = List<Step>()
@@ -300,6 +300,8 @@ fn write(edit rng: Rng, layout: Layout, crews: [Crew], lines: [Line]) -> Drawn {
       time = model.clock_text(line.minute).trim_prefix(pick(edit rng, ["", "0"]))
       comment = pick(edit rng, ["", "", " # fuse"])
       text.push("{pick(edit rng, ["", "  ", "\t"])}{time} {line.words}{comment}")
+      timed_line = TimedLine { crew: crew.name, line_number: text.size, minute: line.minute }
+      procedure.timed_lines.push(timed_line)
       for deed in line.deeds {
         steps.push(Step { crew: crew.name, line_number: text.size, minute: line.minute, deed })
       }
@@ -376,6 +378,13 @@ test "drawn scripts that extend meet each of its refusals, and some are sound" {
   }
 
   expect outputs.any(output => output.exit_code == 0 and output.stdout.contains("extends it to"))
+}
+
+test "some drawn scripts that leave locks on are warned of a missing handover, and some aren't" {
+  outputs = drawn_outputs(each(Kind.all))
+  locked =
+    outputs.filter(output => output.exit_code == 0 and output.stdout.contains("Still locked"))
+  expect 0 < locked.count(output => output.stdout.contains("handover missing")) < locked.size
 }
 
 test "some drawn races have a step that fails in neither order 1 nor order 2, but in another" {

@@ -10,6 +10,7 @@ import ./races
 import ./rehearsal { Order }
 import ./report
 import ./script
+import ./warnings
 
 // Rehearses a lockout procedure. With no SCRIPT, it reads one from standard input.
 data Options {
@@ -56,12 +57,16 @@ fn main() -> u8 {
   }
 
   search = races.search(plan, run, options.tries)
-  io.write_stdout(report.describe(plan, run, search)) catch e {
+  has_races = search is some(tried) and not tried.races.is_empty()
+  has_passed = not has_races and run.failures().is_empty()
+
+  var text = report.describe(plan, run, search)
+  if has_passed { text.add(warnings.describe(plan, run.site)) }
+  io.write_stdout(text) catch e {
     return report_error(exit_output_lost, "the report is incomplete: {e}")
   }
 
-  has_races = search is some(tried) and not tried.races.is_empty()
-  if has_races or not run.failures().is_empty() { exit_step_failed } else { exit_passed }
+  if has_passed { exit_passed } else { exit_step_failed }
 }
 
 // Prints the message on standard error, with any control characters escaped, and returns the code.

@@ -247,7 +247,8 @@ test "a drawn script that's cut off after any line is judged by the steps that a
   with_tool(() => {
     for kept in 0..lines.size {
       crews = procedure.crews.map(steps => steps.filter(step => step.line_number <= kept))
-      left = model.Procedure { ..procedure, crews }
+      timed_lines = procedure.timed_lines.filter(line => line.line_number <= kept)
+      left = model.Procedure { ..procedure, crews, timed_lines }
       runs = left.fixed_orders().map(order => left.run(order))
       expect_output(lines[..kept].join("\n"), "--tries 2", left.output(runs[0], runs))
     }
@@ -1242,6 +1243,52 @@ test "equal times, comments and spare `day` lines aren't mistakes" with scenario
     Permits still open: seal
 
     No step failed, out of 4.
+
+    """
+  with_tool(() => { expect run_command("", input) == CommandResult { stdout } })
+}
+
+test "each crew that stops early with locks on gets a warning, and the script passes"
+    with scenarios {
+  input = """
+    point breaker holes 4
+    point valve holes 2
+    permit seal covers breaker
+    crew welders
+      19:00 shift wes
+      19:19 wes locks breaker
+    crew fitters
+      06:00 shift bo, ann
+      06:05 bo locks breaker
+      06:10 ann locks breaker valve
+    crew painters
+      05:00 shift pat
+    crew riggers
+      day 2
+      07:00 shift ed
+      07:10 ed locks breaker
+      07:15 ed opens seal
+      07:20 shift ed
+    """
+  stdout = """
+    breaker (4 holes)
+      day 1 06:05  1 lock   bo locks
+      day 1 06:10  2 locks  ann locks
+      day 1 19:19  3 locks  wes locks
+      day 2 07:10  4 locks  ed locks
+      day 2 07:15  4 locks  permit seal opens
+      Still locked by ann, bo, ed, wes.
+
+    valve (2 holes)
+      day 1 06:10  1 lock  ann locks
+      Still locked by ann.
+
+    Permits still open: seal
+
+    No step failed, out of 11.
+
+    Warning: crew welders stops at day 1 19:19, with locks left on by wes. Is a handover missing?
+    Warning: crew fitters stops at day 1 06:10, with locks left on by ann, bo. Is a handover missing?
 
     """
   with_tool(() => { expect run_command("", input) == CommandResult { stdout } })

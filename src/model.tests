@@ -20,7 +20,8 @@ pub type Deed =
 
 // `minute` counts from the start of day 1.
 pub data Step { crew: Text, line_number: Int, minute: Int, deed: Deed }
-pub data Procedure { layout: Layout, crews: List<List<Step>> }
+pub data TimedLine { crew: Text, line_number: Int, minute: Int }
+pub data Procedure { layout: Layout, crews: List<List<Step>>, timed_lines: List<TimedLine> }
 
 // `extensions` has each permit and the point that was added to it, oldest first.
 pub data World {
@@ -325,7 +326,8 @@ fn Procedure.is_signed_for(self, permit: Text) -> Bool {
 }
 
 // `report` stops before the search of other orders. `failures` has the words for each failed step.
-pub data Run { report: Text, failures: Map<(Int, Int), Text> }
+// `lock_owners` has everyone who has a lock on at the end.
+pub data Run { report: Text, failures: Map<(Int, Int), Text>, lock_owners: Set<Text> }
 
 pub fn Procedure.run(self, order: Sequence) -> Run {
   var world = World { layout: @layout }
@@ -369,7 +371,7 @@ pub fn Procedure.run(self, order: Sequence) -> Run {
     for _, failure in failures { report.add("  {failure}\n") }
   }
 
-  Run { report, failures }
+  Run { report, failures, lock_owners: Set.of(world.locks.map(((worker, _)) => worker)) }
 }
 
 // Returns the steps that fail in at least one of the orders.
@@ -404,6 +406,27 @@ fn lined_up(rows: [(Text, Row)]) -> Text {
   text
 }
 
+fn Procedure.handover_warnings(self, run: Run) -> List<Text> {
+  var warnings = List<Text>()
+  for steps in @crews {
+    crew = steps.first()?.crew else continue
+    stop =
+      @timed_lines.filter(line => line.crew == crew).map(line => line.minute).max() else continue
+    owners = run.lock_owners.keys().sorted().filter(worker => {
+      steps.any(step => step.deed is :lock(name, _) | :hand_over(_, name) and name == worker)
+    })
+
+    if @timed_lines.any(line => line.minute - stop > 720) and not owners.is_empty() {
+      warnings.push(
+        "Warning: crew {crew} stops at day {day_of(stop)} {clock_text(stop)}, "
+          + "with locks left on by {owners.join(", ")}. Is a handover missing?\n"
+      )
+    }
+  }
+
+  warnings
+}
+
 pub data Output { stdout: Text = "", stderr: Text = "", exit_code: u8 }
 
 // What the command gives when it shows one run, and `tried` has the runs of orders 1 to N.
@@ -431,5 +454,9 @@ pub fn Procedure.output(self, shown: Run, tried: [Run]) -> Output {
     )
   }
 
-  Output { stdout, exit_code: if flagged.is_empty() { 0 } else { 1 } }
+  if not flagged.is_empty() { return Output { stdout, exit_code: 1 } }
+
+  warnings = @handover_warnings(shown)
+  if not warnings.is_empty() { stdout.add("\n{warnings.join("")}") }
+  Output { stdout, exit_code: 0 }
 }

@@ -101,4 +101,10 @@ rehearse "many crews, who extend one permit in one minute" '
     print "07:00 w" i " extends j to p" i
   }'
 
+rehearse "many crews, who each stop early with a lock on" '
+  print "point p holes " n
+  for (i = 0; i < n / 3; i++) print "crew c" i "\n06:00 shift w" i "\n07:00 w" i " locks p"
+  print "crew c\nday 2\n07:00 shift w"'
+test "$(grep -c '^Warning: crew' out)" = 50000 || { echo "not every crew was warned of"; status=1; }
+
 exit $status
