@@ -61,7 +61,7 @@ fn main() -> u8 {
   has_passed = not has_races and run.failures().is_empty()
 
   var text = report.describe(plan, run, search)
-  if has_passed { text.add(warnings.describe(plan, run.site)) }
+  if has_passed { text.add(warnings.describe(plan, run.site, search)) }
   io.write_stdout(text) catch e {
     return report_error(exit_output_lost, "the report is incomplete: {e}")
   }

@@ -49,6 +49,8 @@ const race = """
     06:10 ed opens pump
   """
 
+const few_tries = "Warning: with fewer than 3 tries, a script that can fail may pass.\n"
+
 fn with_tool(scene: fn()) {
   scenarios.run(
     main,
@@ -143,8 +145,10 @@ test "a step that fails only in another order is flagged, and that order can be 
       stdout: "{history} In 20 orders tried, 1 other step failed:\n  {failure} (see --order 2)\n",
     }
 
-    expect run_command("race --tries 1")
-      == CommandResult { stdout: "{history} In 1 order tried, no other step failed.\n" }
+    expect run_command("race --tries 1") == CommandResult {
+      stdout: "{history} In 1 order tried, no other step failed.\n\n{few_tries}",
+    }
+
     expect run_command("race --order 2").stdout.contains("would have failed:\n  {failure}\n")
     expect run_command("race --tries 0").exit_code == 2
   })
@@ -1292,4 +1296,82 @@ test "each crew that stops early with locks on gets a warning, and the script pa
 
     """
   with_tool(() => { expect run_command("", input) == CommandResult { stdout } })
+}
+
+// This works in orders 1 and 2, but not if the crews want the breaker's one hole at once.
+const one_hole = """
+  point breaker holes 1
+  point valve holes 1
+  crew fitters
+    06:00 shift ann
+    06:10 ann locks valve
+    07:00 ann locks breaker
+    07:00 ann unlocks breaker
+  crew riggers
+    06:30 shift ed
+    07:00 ed locks breaker
+    07:00 ed unlocks breaker
+  """
+
+test "a pass in fewer than 3 tries gets a warning, after the crews'" with scenarios {
+  input = "{one_hole}\n  20:00 shift ends\n"
+  stdout = """
+    breaker (1 hole)
+      day 1 07:00  1 lock   ann locks
+      day 1 07:00  0 locks  ann unlocks
+      day 1 07:00  1 lock   ed locks
+      day 1 07:00  0 locks  ed unlocks
+
+    valve (1 hole)
+      day 1 06:10  1 lock  ann locks
+      Still locked by ann.
+
+    No step failed, out of 8.
+
+    Some crews act in the same minute. In 2 orders tried, no other step failed.
+
+    Warning: crew fitters stops at day 1 07:00, with locks left on by ann. Is a handover missing?
+    Warning: with fewer than 3 tries, a script that can fail may pass.
+
+    """
+  with_tool(() => {
+    expect run_command("--tries 2", input) == CommandResult { stdout }
+    run = run_command("--tries 3", input)
+    expect run.exit_code == 1 and not run.stdout.contains("Warning")
+  })
+}
+
+test "a script that fails gets no warnings" with scenarios {
+  input = "{one_hole}\n  20:00 ed unlocks valve\n"
+  stdout = """
+    breaker (1 hole)
+      day 1 07:00  1 lock   ann locks
+      day 1 07:00  0 locks  ann unlocks
+      day 1 07:00  1 lock   ed locks
+      day 1 07:00  0 locks  ed unlocks
+
+    valve (1 hole)
+      day 1 06:10  1 lock  ann locks
+      day 1 20:00  FAILED  ed can't unlock valve (line 12)
+      Still locked by ann.
+
+    1 of 8 steps would have failed:
+      line 12, day 1 20:00, crew riggers: ed can't unlock valve: no lock on it carries their tag
+
+    Some crews act in the same minute. In 2 orders tried, no other step failed.
+
+    """
+  with_tool(() => {
+    expect run_command("--tries 2", input) == CommandResult { exit_code: 1, stdout }
+  })
+}
+
+test "the warning about tries needs a shared minute and fewer than 3, whatever the order"
+    with scenarios {
+  input = "crew fitters\n  06:00 shift ann\ncrew riggers\n  06:00 shift ed\n"
+  with_tool(() => {
+    expect run_command("--order 3 --tries 1", input).stdout.ends_with("failed.\n\n{few_tries}")
+    expect run_command("--tries 3", input).stdout.ends_with("no other step failed.\n")
+    expect run_command("handover --tries 1") == run_command("handover")
+  })
 }

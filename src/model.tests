@@ -456,7 +456,11 @@ pub fn Procedure.output(self, shown: Run, tried: [Run]) -> Output {
 
   if not flagged.is_empty() { return Output { stdout, exit_code: 1 } }
 
-  warnings = @handover_warnings(shown)
+  var warnings = @handover_warnings(shown)
+  if tried.size < 3 and @has_shared_minute() {
+    warnings.push("Warning: with fewer than 3 tries, a script that can fail may pass.\n")
+  }
+
   if not warnings.is_empty() { stdout.add("\n{warnings.join("")}") }
   Output { stdout, exit_code: 0 }
 }

@@ -12,7 +12,7 @@ import ./turns { Line, Ticket, Turns }
 pub type Order = Int where it >= 1
 
 // This shuffle is steered into a failure, if order 1 has none and some other order has one.
-const steered_order = 3
+pub const steered_order = 3
 
 pub type Outcome = done(List<Change>) | refused(Refusal)
 

@@ -1,5 +1,7 @@
 // Finds the reasons to doubt a script that has passed.
 import ./clock { Time }
+import ./races { Search }
+import ./rehearsal { steered_order }
 import ./script { Crew, Script }
 import ./site { Site, Worker }
 
@@ -8,8 +10,12 @@ const max_silent_minutes = 12 * 60
 
 // Returns what follows the report, which is nothing if there are no warnings. `ending` is how
 // things ended.
-pub fn describe(plan: Script, ending: Site) -> Text {
-  warnings = missing_handovers(plan, ending)
+pub fn describe(plan: Script, ending: Site, search: Search?) -> Text {
+  var warnings = missing_handovers(plan, ending)
+  if search is some(tried) and tried.order_count < steered_order {
+    warnings.push("with fewer than {steered_order} tries, a script that can fail may pass.")
+  }
+
   if warnings.is_empty() { return "" }
   "\n" + warnings.map(warning => "Warning: {warning}\n").join("")
 }

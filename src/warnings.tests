@@ -1,5 +1,3 @@
-import ./rehearsal
-
 // Returns the warnings for a script in which ann locks the breaker, and these lines follow.
 fn warnings_after(lines: Str) -> Text {
   plan = script.parse("""
@@ -11,7 +9,7 @@ fn warnings_after(lines: Str) -> Text {
     """)
   run = rehearsal.rehearse(plan)
   expect run.failures().is_empty()
-  describe(plan, run.site)
+  describe(plan, run.site, search: none)
 }
 
 fn stops_at(time: Str, names: Str) -> Text {
