@@ -193,14 +193,17 @@ Proved of the desk, which is the code that takes the crews' steps to the site:
 Proved of reading the script:
 - The times that are recorded for a crew's lines never run backward, and nor do those of its steps. That each timed line is recorded, with the day and time that it says, is only tested.
 
-Proved of the exit code:
+Proved of the exit code and the warnings:
 - A rehearsal only gets exit code 0 if it recorded at least one step, none of its steps is recorded as refused, and the search of other orders reported no failure.
+- It only gets exit code 1 if a step is recorded as refused or that search reported a failure, so never for a warning.
+- With exit code 0, the report is printed whole before any warnings. With exit code 1, just the report is printed.
 
 So it isn't proved that a script which passes is sound. The proofs don't cover the rest of reading the script, giving its steps to the desk in order of time, the search of other orders, or how the site's answers get into the report. Nor do they rule out a crash, as from an undeclared point or permit, or a permit that covers no point. Such a script is refused when it's read, which is only tested.
 
 Only tested:
 - That crews who act at once get the answers and counts of locks and workers of some sequential order of their steps, and never see a handover half done.
-- Reading the script, giving each of its steps to the desk in order of time, the histories and sheets, putting a refusal into words, that a sound script passes, and the other exit codes. Scripts of up to three crews and three points are drawn at random, with and without signing and extending, some of them cut off after each line in turn, and the command's whole output is compared with a plain model's (src/model.tests).
+- Reading the script, giving each of its steps to the desk in order of time, the histories and sheets, putting a refusal into words, which warnings are given, that a sound script passes, and the other exit codes. Scripts of up to three crews and three points are drawn at random, with and without signing and extending, some of them cut off after each line in turn, and the command's whole output is compared with a plain model's (src/model.tests).
+- Which line is refused for its time, for a `#`, or for a `day` line above it, on generated scripts.
 - The search of other orders, on drawn scripts with up to five steps in shared minutes. There 700 tries reach every order, and flag just the steps that fail in one. Each order that a report names is the first to give that failure under `--order`.
 - That a script only passes if it works in every order. Drawn scripts of up to three crews, with busy minutes, are compared with a model that follows all of their orders.
 - Size: two weeks of 200 crews and 2,000 points, which is 62,800 steps, take under 3 seconds for all 20 orders. Scripts with 150,000 points, permits or workers, or 50,000 crews, take a few seconds for 3 orders, with or without signing and extending. Unlocking a point over and over slows down if thousands of open permits cover it, and either it's the last lock or the worker is on thousands of other permits.

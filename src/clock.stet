@@ -13,6 +13,8 @@ pub Time is Shown {
 
 // The days go as high as an Int does, so this may not fit in one.
 pub fn Time.minutes_until(self, later: Time) -> i128 {
+  claim never panics
+
   hours = i128(later.day - @day) * 24 + later.hour - @hour
   hours * 60 + later.minute - @minute
 }

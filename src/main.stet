@@ -42,6 +42,24 @@ fn main() -> u8 {
     }
   }
 
+  // Exit code 1 takes a step that was refused, in this order or another, so a warning never gives
+  // it.
+  claim every report.describe(_, run, search) returned _ {
+    if result == 1 {
+      run.log.any(entry => entry.outcome is :refused(_))
+        or (search is some(tried) and tried.races.size > 0)
+    }
+  }
+
+  // The report is printed whole and first, and only a pass adds anything to it.
+  claim every report.describe(_, _, _) returned described {
+    if result == 0 { io.printed() is some(out) and out.starts_with(described) }
+  }
+
+  claim every report.describe(_, _, _) returned described {
+    if result == 1 { io.printed() == described.bytes }
+  }
+
   options = cli.read<Options>("lockout") catch e { return cli.report(e) }
   input = io.reader_or_stdin(options.file?.path()).read_all() catch e {
     return report_error(exit_bad_script, "{e}")

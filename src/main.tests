@@ -361,7 +361,10 @@ test "a damaged script is refused or rehearsed, and never panics" (position: u16
   if new_byte is some(byte) { input[index] = byte } else { input.truncate(index) }
   plan = script.parse(input) catch _ { return }
   run = rehearsal.rehearse(plan)
-  expect report.describe(plan, run, races.search(plan, run, 3)).ends_with("\n")
+  search = races.search(plan, run, 3)
+  expect (report.describe(plan, run, search) + warnings.describe(plan, run.site, search)).ends_with(
+    "\n"
+  )
 }
 
 test "a sheet follows the histories, for each permit that a `signs` line names" with scenarios {
