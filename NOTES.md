@@ -40,5 +40,6 @@ None.
 - A worker belongs to one crew, and hands over only within it, which rule 7's search relies on. No worker can be called `shift`, `for` or `ends`.
 - Names are compared character by character, so two that look alike, such as an accent typed in two ways, are different names. Any Unicode space separates words.
 - Locks that are still on, permits that are still open and workers who are still signed on when the script ends are listed, but aren't failures, since a script may cover only part of a shutdown.
-- Only a report with exit code 0 gets warnings. The one about `--tries` doesn't depend on `--order`, so `--order 3 --tries 1` gets it too.
-- A script with a mistake in it isn't rehearsed, and only its first mistake is reported. That it has no steps is only reported if it has no other mistake. So a `day` line above the first `crew` line is reported at its own line, and not at the `crew` line.
+- The warning about `--tries` doesn't depend on `--order`, so `--order 3 --tries 1` gets it too.
+- A script with a mistake in it isn't rehearsed, and only its first mistake is reported. That it has no steps is only reported if it has no other mistake.
+- A `day` line above the first `crew` line is itself the first mistake, so it's reported at its own line.

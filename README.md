@@ -148,7 +148,7 @@ Order 3 isn't left to chance. If order 1 works, lockout works out whether any or
 Crews can sign on to and off an open permit in the same minute. But if one crew opens or closes a permit in the minute when another signs on or off it or extends it, some order fails. So does extending a permit in a minute when another crew has someone on it, even for a moment, who has no lock on the new point.
 
 - `--order N` prints the history for order N, in place of order 1.
-- `--tries N` tries orders 1 to N. More tries may list more of a failing script's faults at once. With fewer than 3, a script that can fail may pass, so a pass gets a warning.
+- `--tries N` tries orders 1 to N. More tries may list more of a failing script's faults at once. With fewer than 3, a script that can fail may pass, and the report warns of that (see below).
 
 ## Warnings
 A script that passes may get warnings, which come last in its report, after a blank line. They don't change the exit code or the rest of the report, and a script that fails gets none.
@@ -168,7 +168,7 @@ Warning: with fewer than 3 tries, a script that can fail may pass.
 ```
 
 ## What's proved, and what's tested
-The proofs are about the site, which is the program's record of the points, the locks, the permits and who is on shift. A step that would break a rule is refused, so these hold even for a script that fails.
+Most of the proofs are about the site, which is the program's record of the points, the locks, the permits and who is on shift. A step that would break a rule is refused, so these hold even for a script that fails.
 
 Proved, before and after every step, and between a handover's stages:
 - A point that an open permit covers has at least one lock.
