@@ -207,3 +207,18 @@ test "a crew that has locked the point first can sign on and off while a permit 
       + drain_crew("ann", [extends], ["locks drain"])
   ) == [true, true, true]
 }
+
+// A report says `see --order 3`, so which of several clashes that order shows mustn't change.
+test "a clash at a point is chosen over an earlier one at a permit, unless that has an extension" {
+  borrowers = ["di", "flo", "gus"].map(name => {
+    "crew {name}\n06:00 shift {name}\n19:00 {name} locks drain\n19:00 {name} unlocks drain\n"
+  })
+
+  closer = drain_crew("ed", ["closes pump", "opens pump"])
+  signer = drain_crew("ann", ["signs on pump", "signs off pump"], ["locks drain breaker"])
+  extender = drain_crew("ann", [extends], ["locks drain breaker"])
+  expect drain_lead(signer + closer + borrowers.join(""))
+    == [StepId { crew: 4, step: 1 }, StepId { crew: 5, step: 1 }, StepId { crew: 3, step: 1 }]
+  expect drain_lead(extender + closer + borrowers.join(""))
+    == [StepId { crew: 2, step: 1 }, StepId { crew: 1, step: 3 }]
+}
