@@ -12,13 +12,14 @@
 // extending crew goes first, as it does in order 1 or order 2.
 import ./clock { Time }
 import ./desk { Event }
-import ./rehearsal { Entry, StepId }
+import ./ranking { Ranks }
+import ./rehearsal { Entry, Rehearsal, StepId }
 import ./script { Script }
 import ./site { PermitId }
 
 // Steps of different crews in one minute. Each of those crews in turn goes as far as its step here,
 // before anyone else acts in that minute.
-pub type Lead = List<StepId>
+type Lead = List<StepId>
 
 // A line of one point's history, or of one permit's sheet.
 data Mark { id: StepId, time: Time, event: Event }
@@ -30,10 +31,43 @@ data Tally { locks: Int = 0, permits: Int = 0 }
 // at one point by then. `peak` is the change in locks at the step's height, as in mid-handover.
 data Stop { step: StepId? = none, change: Tally = Tally {}, peak: Int = 0 }
 
+// Returns the ranks of order 3, which are the shuffle's unless there's a failure to steer into.
+pub fn steer(plan: Script, take shuffle: Ranks) -> Ranks {
+  first = rehearsal.run(plan, ranking.as_listed(plan))
+  if find(plan, first.log) is some(lead) { return with_lead(plan, shuffle, lead) }
+
+  // This is the one kind of failure that has no lead.
+  if has_extension(plan)
+      and works(first)
+      and not works(rehearsal.run(plan, ranking.in_reverse(plan))) {
+    return ranking.in_reverse(plan)
+  }
+
+  shuffle
+}
+
+fn has_extension(plan: Script) -> Bool {
+  plan.crews.any(crew => crew.steps.any(step => step.action is :extend(_, _, _)))
+}
+
+fn works(run: Rehearsal) -> Bool { run.failures().is_empty() }
+
+// Gives the lead's steps, and their crews' earlier ones in that minute, ranks below any shuffle's.
+fn with_lead(plan: Script, take ranks: Ranks, lead: Lead) -> Ranks {
+  for place, id in lead {
+    steps = plan.crews[id.crew].steps
+    for at in 0..=id.step {
+      if steps[at].time == steps[id.step].time { ranks[id.crew][at] = place - lead.size }
+    }
+  }
+
+  ranks
+}
+
 // `log` has to be that of order 1. If no step failed there, this returns a lead that makes one
 // fail, or none if every order works or order 2 fails in that other way. Otherwise its answer is
 // only a guess.
-pub fn find(plan: Script, log: [Entry]) -> Lead? {
+fn find(plan: Script, log: [Entry]) -> Lead? {
   (histories, sheets) = marks_in(plan, log)
 
   // This has to come first. A point's history only has a permit's marks from its extension on, so

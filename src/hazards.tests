@@ -1,8 +1,10 @@
+import ./orders
+
 // Each of these scripts works in orders 1 and 2. This returns the lines that fail in order 3.
 fn failing_lines(crews: Str) -> List<Int> {
   plan = script.parse("point breaker holes 3\npermit pump covers breaker\n{crews}")
-  for order in 1..=2 { expect rehearsal.rehearse(plan, order).failures().is_empty() }
-  failed = rehearsal.rehearse(plan, 3).failures().keys()
+  for order in 1..=2 { expect orders.rehearse(plan, order).failures().is_empty() }
+  failed = orders.rehearse(plan, 3).failures().keys()
   failed.map(id => plan.crews[id.crew].steps[id.step].line_number)
 }
 
@@ -31,7 +33,7 @@ test "two handovers can share one free hole" {
       06:10 ed locks breaker
       18:00 shift flo for ed
     """)
-  expect find(plan, rehearsal.rehearse(plan).log) is none
+  expect find(plan, orders.rehearse(plan).log) is none
 }
 
 test "a permit can't open for a moment while another crew has the last lock off" {
@@ -102,7 +104,7 @@ test "that holds if the signer's crew is listed first, and if the closer has sig
 // Returns what `find` makes of a script that works in order 1.
 fn lead_in(crews: Str) -> Lead? {
   plan = script.parse("point breaker holes 3\npermit pump covers breaker\n{crews}")
-  run = rehearsal.rehearse(plan)
+  run = orders.rehearse(plan)
   expect run.failures().is_empty()
   find(plan, run.log)
 }
@@ -149,13 +151,13 @@ fn drain_plan(crews: Str) -> Script {
 // Returns whether each of orders 1, 2 and 3 works.
 fn working_orders(crews: Str) -> List<Bool> {
   plan = drain_plan(crews)
-  List.filled_by(3, at => rehearsal.rehearse(plan, at + 1).failures().is_empty())
+  List.filled_by(3, at => orders.rehearse(plan, at + 1).failures().is_empty())
 }
 
 // A shuffle can fail by luck, so this shows whether the search found the clash.
 fn drain_lead(crews: Str) -> Lead? {
   plan = drain_plan(crews)
-  find(plan, rehearsal.rehearse(plan).log)
+  find(plan, orders.rehearse(plan).log)
 }
 
 const extends = "extends pump to drain"

@@ -6,8 +6,8 @@ import cli
 import io
 import system
 import ./desk { Plant }
+import ./orders { Order }
 import ./races
-import ./rehearsal { Order }
 import ./report
 import ./script
 import ./warnings
@@ -69,7 +69,7 @@ fn main() -> u8 {
     return report_error(exit_bad_script, "line {e.line_number}: {e.message}")
   }
 
-  run = rehearsal.rehearse(plan, options.order)
+  run = orders.rehearse(plan, options.order)
   if run.log.is_empty() {
     return report_error(exit_bad_script, "the script has no steps")
   }

@@ -192,7 +192,7 @@ test "a worker who was kept back can go once a shift line names them again" {
     ("23:30 shift di for ann", ["di"]),
     ("23:30 shift ann\n23:40 ann unlocks breaker\n23:50 shift di", ["di"]),
   )
-  run = rehearsal.rehearse(script.parse("{kept_back}\n{lines}"))
+  run = orders.rehearse(script.parse("{kept_back}\n{lines}"))
   expect run.failures().size == 1
   expect run.site.on_shift.keys().sorted() == on_shift
 }
@@ -360,7 +360,7 @@ test "a damaged script is refused or rehearsed, and never panics" (position: u16
   index = Int(position) % input.size
   if new_byte is some(byte) { input[index] = byte } else { input.truncate(index) }
   plan = script.parse(input) catch _ { return }
-  run = rehearsal.rehearse(plan)
+  run = orders.rehearse(plan)
   search = races.search(plan, run, 3)
   expect (report.describe(plan, run, search) + warnings.describe(plan, run.site, search)).ends_with(
     "\n"

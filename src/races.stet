@@ -1,6 +1,7 @@
 // Looks for steps that only work if one crew happens to act before another in the same minute.
 import ./clock { Time }
-import ./rehearsal { Order, Rehearsal, StepId }
+import ./orders { Order }
+import ./rehearsal { Rehearsal, StepId }
 import ./script { Script }
 import ./site { Refusal }
 
@@ -16,7 +17,7 @@ pub fn search(plan: Script, shown: Rehearsal, order_count: Order) -> Search? {
   known = shown.failures()
   var races = Map<StepId, Race>()
   for order in 1..=order_count {
-    for id, refusal in rehearsal.rehearse(plan, order).failures() {
+    for id, refusal in orders.rehearse(plan, order).failures() {
       if not known.has(id) and not races.has(id) { races[id] = Race { order, refusal } }
     }
   }

@@ -3,7 +3,7 @@ import ./drawn { Drawn, Kind }
 // Returns the line and the first failing order of each race, or none if there was no search.
 fn races_in(text: Str, order_count: Order) -> List<(Int, Int)>? {
   plan = script.parse(text) catch problem { panic("{problem.message}") }
-  found = try search(plan, rehearsal.rehearse(plan), order_count)
+  found = try search(plan, orders.rehearse(plan), order_count)
   found.races.map((id, race) => (plan.crews[id.crew].steps[id.step].line_number, Int(race.order)))
 }
 
@@ -52,7 +52,7 @@ test "each order is about as likely as any other" {
   plan = script.parse(late_borrowed_hole)
   var counts = Map<List<StepId>, Int>()
   for order in 3..1403 {
-    counts.increment(rehearsal.rehearse(plan, order).log.map(entry => entry.id))
+    counts.increment(orders.rehearse(plan, order).log.map(entry => entry.id))
   }
 
   expect counts.size == 7 and counts.all((_, count) => 150 <= count <= 250)
@@ -75,7 +75,7 @@ test "the shuffles reach every order of a small script, and no other" (seed: u64
   Drawn { text, procedure } = drawn.draw_race(seed, each(Kind.all))
   plan = script.parse(text)
   reached = List.filled_by(enough_orders, at => {
-    rehearsal.rehearse(plan, at + 1).log.map(entry => position(entry.id))
+    orders.rehearse(plan, at + 1).log.map(entry => position(entry.id))
   })
 
   expect Set.of(reached) == Set.of(procedure.all_orders())
@@ -84,7 +84,7 @@ test "the shuffles reach every order of a small script, and no other" (seed: u64
 test "a long search flags just the steps that fail in some order" (seed: u64, shown_order: Order) {
   Drawn { text, procedure } = drawn.draw_race(seed, each(Kind.all))
   plan = script.parse(text)
-  shown = rehearsal.rehearse(plan, shown_order)
+  shown = orders.rehearse(plan, shown_order)
   found = search(plan, shown, enough_orders)?.races else Map()
   flagged = (shown.failures().keys() + found.keys()).map(position)
   expect (text, flagged.sorted())
@@ -92,7 +92,7 @@ test "a long search flags just the steps that fail in some order" (seed: u64, sh
 }
 
 fn is_flagged(plan: Script, order_count: Order) -> Bool {
-  shown = rehearsal.rehearse(plan)
+  shown = orders.rehearse(plan)
   found = search(plan, shown, order_count)?.races else Map()
   not shown.failures().is_empty() or not found.is_empty()
 }
@@ -110,8 +110,8 @@ test "order 3 of a script that extends fails if order 1 works and any other does
   for seed in 0..300 {
     Drawn { text, procedure } = drawn.draw_race(u64(seed), :extending)
     plan = script.parse(text)
-    if not rehearsal.rehearse(plan).failures().is_empty() { continue }
-    expect (text, rehearsal.rehearse(plan, 3).failures().is_empty())
+    if not orders.rehearse(plan).failures().is_empty() { continue }
+    expect (text, orders.rehearse(plan, 3).failures().is_empty())
       == (text, not procedure.can_fail())
   }
 }

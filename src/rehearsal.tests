@@ -1,3 +1,5 @@
+import ./orders { Order, rehearse }
+
 // The riggers work under the fitters' locks, right through the fitters' change of shift.
 const overhaul = """
   point breaker holes 3
@@ -45,7 +47,10 @@ test "however the tasks are scheduled, permitted points stay locked and the log 
   order: Order = each(1, 2, 3)
   expected = rehearse(plan, order).log
   with Plant = copy plan.site {
-    log = always(are_permitted_points_locked, () => simulate(() => run_crews(plan, order)))
+    log = always(
+      are_permitted_points_locked,
+      () => simulate(() => run_crews(plan, orders.ranks_in(plan, order))),
+    )
     expect log == expected
   }
 }

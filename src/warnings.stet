@@ -1,7 +1,7 @@
 // Finds the reasons to doubt a script that has passed.
 import ./clock { Time }
+import ./orders { steered_order }
 import ./races { Search }
-import ./rehearsal { steered_order }
 import ./script { Crew, Script }
 import ./site { Site, Worker }
 

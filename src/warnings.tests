@@ -1,3 +1,5 @@
+import ./orders
+
 // Returns the warnings for a script in which ann locks the breaker, and these lines follow.
 fn warnings_after(lines: Str) -> Text {
   plan = script.parse("""
@@ -7,7 +9,7 @@ fn warnings_after(lines: Str) -> Text {
       06:10 ann locks breaker
     {lines}
     """)
-  run = rehearsal.rehearse(plan)
+  run = orders.rehearse(plan)
   expect run.failures().is_empty()
   describe(plan, run.site, search: none)
 }
