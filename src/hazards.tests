@@ -33,7 +33,7 @@ test "two handovers can share one free hole" {
       06:10 ed locks breaker
       18:00 shift flo for ed
     """)
-  expect find(plan, orders.rehearse(plan).log) is none
+  expect find(plan) is none
 }
 
 test "a permit can't open for a moment while another crew has the last lock off" {
@@ -102,20 +102,20 @@ test "that holds if the signer's crew is listed first, and if the closer has sig
 }
 
 // Returns what `find` makes of a script that works in order 1.
-fn lead_in(crews: Str) -> Lead? {
+fn lead_in(crews: Str) -> Hazard? {
   plan = script.parse("point breaker holes 3\npermit pump covers breaker\n{crews}")
   run = orders.rehearse(plan)
   expect run.failures().is_empty()
-  find(plan, run.log)
+  find(plan)
 }
 
 test "a sign-on is led ahead of another crew's opening, and a closing ahead of a sign-off" {
   expect lead_in(crew_of("ann", ["opens"]) + crew_of("ed", ["signs on"]))
-    == [StepId { crew: 1, step: 2 }]
+    == :lead([StepId { crew: 1, step: 2 }])
   expect lead_in(
     crew_of("ed", ["signs off"], "08:00 ed signs on pump")
       + crew_of("ann", ["closes"], "07:00 ann opens pump")
-  ) == [StepId { crew: 1, step: 3 }, StepId { crew: 0, step: 3 }]
+  ) == :lead([StepId { crew: 1, step: 3 }, StepId { crew: 0, step: 3 }])
 }
 
 test "crews can sign on and off an open permit together, and one crew can do it all in a minute" {
@@ -155,9 +155,9 @@ fn working_orders(crews: Str) -> List<Bool> {
 }
 
 // A shuffle can fail by luck, so this shows whether the search found the clash.
-fn drain_lead(crews: Str) -> Lead? {
+fn drain_lead(crews: Str) -> Hazard? {
   plan = drain_plan(crews)
-  find(plan, orders.rehearse(plan).log)
+  find(plan)
 }
 
 const extends = "extends pump to drain"
@@ -166,7 +166,7 @@ test "a permit can't be extended while another crew has the point's last lock of
   crews = drain_crew("ed", ["unlocks drain", "locks drain"], ["locks drain"])
     + drain_crew("ann", [extends, "closes pump"])
   expect working_orders(crews) == [true, true, false]
-  expect drain_lead(crews) == [StepId { crew: 1, step: 2 }, StepId { crew: 2, step: 1 }]
+  expect drain_lead(crews) == :lead([StepId { crew: 1, step: 2 }, StepId { crew: 2, step: 1 }])
 }
 
 test "two crews can't both count on the other's lock at a point that was added earlier" {
@@ -174,14 +174,14 @@ test "two crews can't both count on the other's lock at a point that was added e
   expect drain_lead(
     drain_crew("ed", relocks, ["locks drain", extends])
       + drain_crew("ann", relocks, ["locks drain"])
-  ) == [StepId { crew: 1, step: 3 }, StepId { crew: 2, step: 2 }]
+  ) == :lead([StepId { crew: 1, step: 3 }, StepId { crew: 2, step: 2 }])
 }
 
 test "a permit can't be extended in a minute when another crew closes it and opens it again" {
   crews =
     drain_crew("ann", [extends], ["locks drain"]) + drain_crew("ed", ["closes pump", "opens pump"])
   expect working_orders(crews) == [true, true, false]
-  expect drain_lead(crews) == [StepId { crew: 2, step: 1 }, StepId { crew: 1, step: 2 }]
+  expect drain_lead(crews) == :lead([StepId { crew: 2, step: 1 }, StepId { crew: 1, step: 2 }])
 }
 
 test "a lead allows for what was done to a permit before it was extended to the point" {
@@ -189,7 +189,7 @@ test "a lead allows for what was done to a permit before it was extended to the 
     + drain_crew("ed", ["opens pump", "closes pump"])
 
   // The drain's history only shows that ed opens what ann has closed, but both start by opening it.
-  expect drain_lead(crews) == [StepId { crew: 1, step: 3 }, StepId { crew: 2, step: 1 }]
+  expect drain_lead(crews) == :lead([StepId { crew: 1, step: 3 }, StepId { crew: 2, step: 1 }])
 }
 
 test "order 3 fails if another crew can be on a permit with no lock on the added point" {
@@ -201,6 +201,7 @@ test "order 3 fails if another crew can be on a permit with no lock on the added
     drain_crew("ed", ["unlocks drain", "locks drain"], ["locks breaker drain", "signs on pump"]),
   )
   expect working_orders(ed + ann) == [true, false, false]
+  expect drain_lead(ed + ann) == :reversal
 }
 
 test "a crew that has locked the point first can sign on and off while a permit is extended" {
@@ -219,8 +220,11 @@ test "a clash at a point is chosen over an earlier one at a permit, unless that 
   closer = drain_crew("ed", ["closes pump", "opens pump"])
   signer = drain_crew("ann", ["signs on pump", "signs off pump"], ["locks drain breaker"])
   extender = drain_crew("ann", [extends], ["locks drain breaker"])
-  expect drain_lead(signer + closer + borrowers.join(""))
-    == [StepId { crew: 4, step: 1 }, StepId { crew: 5, step: 1 }, StepId { crew: 3, step: 1 }]
+  expect drain_lead(signer + closer + borrowers.join("")) == :lead([
+    StepId { crew: 4, step: 1 },
+    StepId { crew: 5, step: 1 },
+    StepId { crew: 3, step: 1 },
+  ])
   expect drain_lead(extender + closer + borrowers.join(""))
-    == [StepId { crew: 2, step: 1 }, StepId { crew: 1, step: 3 }]
+    == :lead([StepId { crew: 2, step: 1 }, StepId { crew: 1, step: 3 }])
 }
