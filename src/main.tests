@@ -51,6 +51,7 @@ const race = """
 
 const few_tries = "Warning: with fewer than 3 tries, a script that can fail may pass.\n"
 
+// The scene's machine has the three scripts above as files.
 fn with_tool(scene: fn()) {
   scenarios.run(
     main,
@@ -58,6 +59,25 @@ fn with_tool(scene: fn()) {
     files: [("handover", handover), ("mistakes", mistakes), ("race", race)],
     scene,
   )
+}
+
+// Runs one command, on a machine of its own.
+fn run_tool(arguments: Str, input: Str = "") -> CommandResult {
+  var outcome: CommandResult? = none
+  with_tool(() => { outcome = run_command(arguments, input) })
+  outcome else panic("the scene always runs")
+}
+
+fn expect_pass(input: Str, stdout: Str, arguments: Str = "") {
+  expect run_tool(arguments, input) == CommandResult { stdout }
+}
+
+fn expect_flagged(input: Str, stdout: Str, arguments: Str = "") {
+  expect run_tool(arguments, input) == CommandResult { exit_code: 1, stdout }
+}
+
+fn expect_mistake(input: Str, problem: Str) {
+  expect run_tool("", input) == CommandResult { exit_code: 2, stderr: "lockout: {problem}\n" }
 }
 
 test "a sound procedure prints each point's history, and exits with 0" with scenarios {
@@ -76,10 +96,8 @@ test "a sound procedure prints each point's history, and exits with 0" with scen
     No step failed, out of 8.
 
     """
-  with_tool(() => {
-    expect run_command("handover") == CommandResult { stdout }
-    expect run_command("", input: handover) == CommandResult { stdout }
-  })
+  expect run_tool("handover") == CommandResult { stdout }
+  expect_pass(handover, stdout)
 }
 
 test "each step that would have failed is flagged, with exit code 1" with scenarios {
@@ -119,9 +137,7 @@ test "each step that would have failed is flagged, with exit code 1" with scenar
       line 16, day 1 23:00, crew fitters: bo can't go off shift: they still have a lock on breaker
 
     """
-  with_tool(() => {
-    expect run_command("mistakes") == CommandResult { exit_code: 1, stdout }
-  })
+  expect run_tool("mistakes") == CommandResult { exit_code: 1, stdout }
 }
 
 test "a step that fails only in another order is flagged, and that order can be shown"
@@ -139,19 +155,16 @@ test "a step that fails only in another order is flagged, and that order can be 
     Some crews act in the same minute.
     """
   failure = "line 8, day 1 06:10, crew riggers: ed can't open pump: there's no lock on breaker"
-  with_tool(() => {
-    expect run_command("race") == CommandResult {
-      exit_code: 1,
-      stdout: "{history} In 20 orders tried, 1 other step failed:\n  {failure} (see --order 2)\n",
-    }
+  expect run_tool("race") == CommandResult {
+    exit_code: 1,
+    stdout: "{history} In 20 orders tried, 1 other step failed:\n  {failure} (see --order 2)\n",
+  }
 
-    expect run_command("race --tries 1") == CommandResult {
-      stdout: "{history} In 1 order tried, no other step failed.\n\n{few_tries}",
-    }
+  expect run_tool("race --tries 1")
+    == CommandResult { stdout: "{history} In 1 order tried, no other step failed.\n\n{few_tries}" }
 
-    expect run_command("race --order 2").stdout.contains("would have failed:\n  {failure}\n")
-    expect run_command("race --tries 0").exit_code == 2
-  })
+  expect run_tool("race --order 2").stdout.contains("would have failed:\n  {failure}\n")
+  expect run_tool("race --tries 0").exit_code == 2
 }
 
 // bo's lock would keep the breaker locked, but there's no hole for cy's. So ann is kept back.
@@ -180,10 +193,7 @@ test "a worker whose handover is refused stays past the shift's end, and is repo
       line 6, day 1 18:00, crew fitters: ann can't hand over to cy: there's no free hole on breaker
 
     """
-  with_tool(() => {
-    expect run_command("", input: "{kept_back}\n  23:30 ann unlocks breaker\n")
-      == CommandResult { exit_code: 1, stdout }
-  })
+  expect_flagged("{kept_back}\n  23:30 ann unlocks breaker\n", stdout)
 }
 
 test "a worker who was kept back can go once a shift line names them again" {
@@ -217,11 +227,9 @@ const rare_race = """
   """
 
 test "a procedure that fails only in a rare order is flagged" with scenarios {
-  with_tool(() => {
-    run = run_command("", input: rare_race)
-    expect run.exit_code == 1
-    expect run.stdout.contains("can't lock breaker: its hasp is full (see --order ")
-  })
+  run = run_tool("", input: rare_race)
+  expect run.exit_code == 1
+  expect run.stdout.contains("can't lock breaker: its hasp is full (see --order ")
 }
 
 // The script is in both sides so that a failure shows it.
@@ -295,14 +303,12 @@ test "each order that a report names is the first to give that failure under --o
 }
 
 test "a script that can't be read exits with 2, and isn't rehearsed" with scenarios {
-  with_tool(() => {
-    expect run_command("x")
-      == CommandResult { exit_code: 2, stderr: "lockout: \"x\": no such file or folder\n" }
-    expect run_command("", input: "{handover}\n03:00 cy locks fuse") == CommandResult {
-      exit_code: 2,
-      stderr: "lockout: line 13: no point called fuse is declared above\n",
-    }
-  })
+  expect run_tool("x")
+    == CommandResult { exit_code: 2, stderr: "lockout: \"x\": no such file or folder\n" }
+  expect_mistake(
+    "{handover}\n03:00 cy locks fuse",
+    "line 13: no point called fuse is declared above",
+  )
 }
 
 test "a script with no steps is refused, whatever the options" with scenarios {
@@ -322,28 +328,23 @@ test "a script with no steps is refused, whatever the options" with scenarios {
 }
 
 test "a script with no steps has any other mistake reported first" with scenarios {
-  with_tool(() => {
-    expect run_command("", input: "point breaker holes 3\npermit pump covers valve\n")
-      == CommandResult {
-        exit_code: 2,
-        stderr: "lockout: line 2: no point called valve is declared above\n",
-      }
-  })
+  expect_mistake(
+    "point breaker holes 3\npermit pump covers valve\n",
+    "line 2: no point called valve is declared above",
+  )
 }
 
 test "one step is enough, even among crews that have none" with scenarios {
   input = "point breaker holes 3\ncrew riggers\ncrew fitters\n  06:00 shift ann\ncrew painters\n"
   stdout = "breaker (3 holes)\n  Never locked.\n\nNo step failed, out of 1.\n"
-  with_tool(() => { expect run_command("", input) == CommandResult { stdout } })
+  expect_pass(input, stdout)
 }
 
 test "a comment doesn't swallow the lines after it if they end in a bare CR" with scenarios {
-  with_tool(() => {
-    expect run_command("", input: "# Overhaul\n{mistakes}".replace("\n", "\r")) == CommandResult {
-      exit_code: 2,
-      stderr: "lockout: line 1: there's a line break here that isn't LF or CR LF\n",
-    }
-  })
+  expect_mistake(
+    "# Overhaul\n{mistakes}".replace("\n", "\r"),
+    "line 1: there's a line break here that isn't LF or CR LF",
+  )
 }
 
 test "a report that can't be written exits with 3" with scenarios {
@@ -423,7 +424,7 @@ test "a sheet follows the histories, for each permit that a `signs` line names" 
     No step failed, out of 20.
 
     """
-  with_tool(() => { expect run_command("", input) == CommandResult { stdout } })
+  expect_pass(input, stdout)
 }
 
 test "a refused sign-on gives its first reason, and shows at the points that lack a lock"
@@ -484,9 +485,7 @@ test "a refused sign-on gives its first reason, and shows at the points that lac
       line 15, day 1 07:00, crew fitters: bo can't sign off seal: they aren't signed on
 
     """
-  with_tool(() => {
-    expect run_command("", input) == CommandResult { exit_code: 1, stdout }
-  })
+  expect_flagged(input, stdout)
 }
 
 test "nobody unlocks or closes a permit that's in use" with scenarios {
@@ -553,9 +552,7 @@ test "nobody unlocks or closes a permit that's in use" with scenarios {
       line 12, day 1 15:00, crew fitters: zoe can't go off shift: they still have a lock on breaker, valve
 
     """
-  with_tool(() => {
-    expect run_command("", input) == CommandResult { exit_code: 1, stdout }
-  })
+  expect_flagged(input, stdout)
 }
 
 test "after a refused handover, the outgoing worker is still signed on" with scenarios {
@@ -617,9 +614,7 @@ test "after a refused handover, the outgoing worker is still signed on" with sce
       line 11, day 1 19:00, crew fitters: cy can't sign off motor: they aren't signed on
 
     """
-  with_tool(() => {
-    expect run_command("", input) == CommandResult { exit_code: 1, stdout }
-  })
+  expect_flagged(input, stdout)
 }
 
 test "a replacement for two workers signs on to their permit once" with scenarios {
@@ -682,7 +677,7 @@ test "a replacement for two workers signs on to their permit once" with scenario
     No step failed, out of 16.
 
     """
-  with_tool(() => { expect run_command("", input) == CommandResult { stdout } })
+  expect_pass(input, stdout)
 }
 
 test "a closing that only works after another crew has signed off is flagged" with scenarios {
@@ -718,9 +713,7 @@ test "a closing that only works after another crew has signed off is flagged" wi
       line 11, day 1 12:00, crew operations: olga can't close motor: it's still in use by ann (see --order 2)
 
     """
-  with_tool(() => {
-    expect run_command("", input) == CommandResult { exit_code: 1, stdout }
-  })
+  expect_flagged(input, stdout)
 }
 
 test "crews that sign on to an open permit in the same minute pass" with scenarios {
@@ -763,16 +756,15 @@ test "crews that sign on to an open permit in the same minute pass" with scenari
     Some crews act in the same minute. In 20 orders tried, no other step failed.
 
     """
-  with_tool(() => { expect run_command("", input) == CommandResult { stdout } })
+  expect_pass(input, stdout)
 }
 
 test "signing on to a point is a mistake in the script" with scenarios {
   input = "point breaker holes 3\npermit motor covers breaker\ncrew fitters\n  06:00 shift ann\n"
-  stderr = "lockout: line 5: no permit called breaker is declared above\n"
-  with_tool(() => {
-    expect run_command("", input: "{input}  06:30 ann signs on breaker\n")
-      == CommandResult { exit_code: 2, stderr }
-  })
+  expect_mistake(
+    "{input}  06:30 ann signs on breaker\n",
+    "line 5: no permit called breaker is declared above",
+  )
 }
 
 test "an extension shows in its point's history, and gives the permit no sheet" with scenarios {
@@ -806,7 +798,7 @@ test "an extension shows in its point's history, and gives the permit no sheet" 
     No step failed, out of 9.
 
     """
-  with_tool(() => { expect run_command("", input) == CommandResult { stdout } })
+  expect_pass(input, stdout)
 }
 
 test "an extension shows on the permit's sheet, and a handover carries its point too"
@@ -862,7 +854,7 @@ test "an extension shows on the permit's sheet, and a handover carries its point
     No step failed, out of 15.
 
     """
-  with_tool(() => { expect run_command("", input) == CommandResult { stdout } })
+  expect_pass(input, stdout)
 }
 
 test "each point of an `extends` line is a step, refused if the permit covers it" with scenarios {
@@ -912,9 +904,7 @@ test "each point of an `extends` line is a step, refused if the permit covers it
       line 10, day 1 09:00, crew fitters: ann can't extend seal to drain: it already covers drain
 
     """
-  with_tool(() => {
-    expect run_command("", input) == CommandResult { exit_code: 1, stdout }
-  })
+  expect_flagged(input, stdout)
 }
 
 test "only a worker on shift extends a permit, and only an open one" with scenarios {
@@ -952,9 +942,7 @@ test "only a worker on shift extends a permit, and only an open one" with scenar
       line 10, day 1 09:00, crew fitters: bo can't extend seal to drain: bo isn't on shift
 
     """
-  with_tool(() => {
-    expect run_command("", input) == CommandResult { exit_code: 1, stdout }
-  })
+  expect_flagged(input, stdout)
 }
 
 test "an extension outlasts a closing, and its point comes last in the permit" with scenarios {
@@ -1001,9 +989,7 @@ test "an extension outlasts a closing, and its point comes last in the permit" w
       line 12, day 2 06:30, crew fitters: ann can't open seal: there's no lock on breaker, drain
 
     """
-  with_tool(() => {
-    expect run_command("", input) == CommandResult { exit_code: 1, stdout }
-  })
+  expect_flagged(input, stdout)
 }
 
 test "signing on needs a lock on the added point, but only for that permit" with scenarios {
@@ -1050,9 +1036,7 @@ test "signing on needs a lock on the added point, but only for that permit" with
       line 11, day 1 09:30, crew fitters: bo can't sign on to seal: they have no lock on drain
 
     """
-  with_tool(() => {
-    expect run_command("", input) == CommandResult { exit_code: 1, stdout }
-  })
+  expect_flagged(input, stdout)
 }
 
 test "a wrong `extends` line is a mistake in the script, and so is a wrong verb" with scenarios {
@@ -1072,10 +1056,7 @@ test "a wrong `extends` line is a mistake in the script, and so is a wrong verb"
       "expected a shift, or a worker who locks, unlocks, opens, closes, signs or extends something",
     ),
   )
-  with_tool(() => {
-    expect run_command("", input: "{input}\n  09:00 {line}\n")
-      == CommandResult { exit_code: 2, stderr: "lockout: line 8: {message}\n" }
-  })
+  expect_mistake("{input}\n  09:00 {line}\n", "line 8: {message}")
 }
 
 test "an extension is refused if anyone could then work on a point that isn't safe" with scenarios {
@@ -1128,15 +1109,7 @@ test "an extension is refused if anyone could then work on a point that isn't sa
       line 15, day 1 09:20, crew fitters: ann can't extend seal to drain: bo is signed on and has no lock on drain
 
     """
-  with_tool(() => {
-    expect run_command("", input) == CommandResult { exit_code: 1, stdout }
-  })
-}
-
-fn expect_mistake(input: Str, problem: Str) {
-  with_tool(() => {
-    expect run_command("", input) == CommandResult { exit_code: 2, stderr: "lockout: {problem}\n" }
-  })
+  expect_flagged(input, stdout)
 }
 
 test "time can't run backward after a shift line that changes nobody" with scenarios {
@@ -1252,7 +1225,7 @@ test "equal times, comments and spare `day` lines aren't mistakes" with scenario
     No step failed, out of 4.
 
     """
-  with_tool(() => { expect run_command("", input) == CommandResult { stdout } })
+  expect_pass(input, stdout)
 }
 
 test "each crew that stops early with locks on gets a warning, and the script passes"
@@ -1298,7 +1271,7 @@ test "each crew that stops early with locks on gets a warning, and the script pa
     Warning: crew fitters stops at day 1 06:10, with locks left on by ann, bo. Is a handover missing?
 
     """
-  with_tool(() => { expect run_command("", input) == CommandResult { stdout } })
+  expect_pass(input, stdout)
 }
 
 // This works in orders 1 and 2, but not if the crews want the breaker's one hole at once.
@@ -1337,11 +1310,9 @@ test "a pass in fewer than 3 tries gets a warning, after the crews'" with scenar
     Warning: with fewer than 3 tries, a script that can fail may pass.
 
     """
-  with_tool(() => {
-    expect run_command("--tries 2", input) == CommandResult { stdout }
-    run = run_command("--tries 3", input)
-    expect run.exit_code == 1 and not run.stdout.contains("Warning")
-  })
+  expect_pass(input, stdout, "--tries 2")
+  run = run_tool("--tries 3", input)
+  expect run.exit_code == 1 and not run.stdout.contains("Warning")
 }
 
 test "a script that fails gets no warnings" with scenarios {
@@ -1364,17 +1335,13 @@ test "a script that fails gets no warnings" with scenarios {
     Some crews act in the same minute. In 2 orders tried, no other step failed.
 
     """
-  with_tool(() => {
-    expect run_command("--tries 2", input) == CommandResult { exit_code: 1, stdout }
-  })
+  expect_flagged(input, stdout, "--tries 2")
 }
 
 test "the warning about tries needs a shared minute and fewer than 3, whatever the order"
     with scenarios {
   input = "crew fitters\n  06:00 shift ann\ncrew riggers\n  06:00 shift ed\n"
-  with_tool(() => {
-    expect run_command("--order 3 --tries 1", input).stdout.ends_with("failed.\n\n{few_tries}")
-    expect run_command("--tries 3", input).stdout.ends_with("no other step failed.\n")
-    expect run_command("handover --tries 1") == run_command("handover")
-  })
+  expect run_tool("--order 3 --tries 1", input).stdout.ends_with("failed.\n\n{few_tries}")
+  expect run_tool("--tries 3", input).stdout.ends_with("no other step failed.\n")
+  expect run_tool("handover --tries 1") == run_tool("handover")
 }
