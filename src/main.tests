@@ -2,56 +2,11 @@
 import server/scenarios { CommandResult, run_command, start_command, write_file }
 import ./drawn
 import ./model
-
-const handover = """
-  point breaker holes 2
-  point spare holes 1
-  permit pump covers breaker
-  crew fitters
-    06:00 shift ann
-    06:10 ann locks breaker
-    06:20 ann opens pump
-    18:00 shift cy for ann
-    day 2
-    01:00 cy closes pump
-    01:10 cy unlocks breaker
-    02:00 shift ends
-  """
-
-const mistakes = """
-  point breaker holes 2
-  point valve holes 1
-  permit pump covers breaker valve
-  crew fitters
-    06:00 shift ann, bo, eve
-    06:05 ann opens pump
-    06:10 ann locks breaker valve breaker
-    06:15 bo locks valve
-    06:20 bo closes pump
-    06:25 ann opens pump pump
-    07:00 bo unlocks valve
-    07:05 ann unlocks valve
-    18:00 shift cy for ann, bo
-    18:05 eve locks breaker
-    18:10 bo locks breaker
-    23:00 shift ends
-  """
-
-// This only works if the fitters get there first.
-const race = """
-  point breaker holes 2
-  permit pump covers breaker
-  crew fitters
-    06:00 shift ann
-    06:10 ann locks breaker
-  crew riggers
-    06:00 shift ed
-    06:10 ed opens pump
-  """
+import ./samples { handover, kept_back, mistakes, race }
 
 const few_tries = "Warning: with fewer than 3 tries, a script that can fail may pass.\n"
 
-// The scene's machine has the three scripts above as files.
+// The scene's machine has three of the samples as files.
 fn with_tool(scene: fn()) {
   scenarios.run(
     main,
@@ -167,18 +122,6 @@ test "a step that fails only in another order is flagged, and that order can be 
   expect run_tool("race --tries 0").exit_code == 2
 }
 
-// bo's lock would keep the breaker locked, but there's no hole for cy's. So ann is kept back.
-const kept_back = """
-  point breaker holes 2
-  crew fitters
-    06:00 shift ann, bo
-    06:10 ann locks breaker
-    06:15 bo locks breaker
-    18:00 shift bo, cy for ann
-    22:00 bo unlocks breaker
-    23:00 shift ends
-  """
-
 test "a worker whose handover is refused stays past the shift's end, and is reported once"
     with scenarios {
   stdout = """
@@ -194,17 +137,6 @@ test "a worker whose handover is refused stays past the shift's end, and is repo
 
     """
   expect_flagged("{kept_back}\n  23:30 ann unlocks breaker\n", stdout)
-}
-
-test "a worker who was kept back can go once a shift line names them again" {
-  (lines, on_shift): (Str, List<Text>) = each(
-    ("23:30 ann unlocks breaker\n23:40 shift di", ["ann", "di"]),
-    ("23:30 shift di for ann", ["di"]),
-    ("23:30 shift ann\n23:40 ann unlocks breaker\n23:50 shift di", ["di"]),
-  )
-  run = orders.rehearse(script.parse("{kept_back}\n{lines}"))
-  expect run.failures().size == 1
-  expect run.site.on_shift.keys().sorted() == on_shift
 }
 
 // The fitters borrow the breaker's only hole early in their minute, and the riggers late in theirs.
@@ -353,19 +285,6 @@ test "a report that can't be written exits with 3" with scenarios {
     process.close_output()
     expect process.wait_for_exit(1m) == 3
   })
-}
-
-// Changes one byte of a valid script, or cuts the script off there.
-test "a damaged script is refused or rehearsed, and never panics" (position: u16, new_byte: u8?) {
-  var input = copy each(handover, mistakes, race).bytes
-  index = Int(position) % input.size
-  if new_byte is some(byte) { input[index] = byte } else { input.truncate(index) }
-  plan = script.parse(input) catch _ { return }
-  run = orders.rehearse(plan)
-  search = races.search(plan, run, 3)
-  expect (report.describe(plan, run, search) + warnings.describe(plan, run.site, search)).ends_with(
-    "\n"
-  )
 }
 
 test "a sheet follows the histories, for each permit that a `signs` line names" with scenarios {

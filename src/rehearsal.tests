@@ -1,4 +1,5 @@
 import ./orders { Order, rehearse }
+import ./samples { kept_back }
 
 // The riggers work under the fitters' locks, right through the fitters' change of shift.
 const overhaul = """
@@ -67,4 +68,15 @@ test "every order takes each step once, keeping to the clock and to each crew's 
     expect ids.filter(id => id.crew == at).map(id => Int(id.step))
       == List.filled_by(crew.steps.size, step => step)
   }
+}
+
+test "a worker who was kept back can go once a shift line names them again" {
+  (lines, on_shift): (Str, List<Text>) = each(
+    ("23:30 ann unlocks breaker\n23:40 shift di", ["ann", "di"]),
+    ("23:30 shift di for ann", ["di"]),
+    ("23:30 shift ann\n23:40 ann unlocks breaker\n23:50 shift di", ["di"]),
+  )
+  run = rehearse(script.parse("{kept_back}\n{lines}"))
+  expect run.failures().size == 1
+  expect run.site.on_shift.keys().sorted() == on_shift
 }
