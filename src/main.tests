@@ -1,10 +1,8 @@
 // These tests run the real main on a simulated machine.
 import server/scenarios { CommandResult, run_command, start_command }
-import ./drawn
-import ./model
 import ./samples { handover, kept_back, mistakes, race }
 
-const few_tries = "Warning: with fewer than 3 tries, a script that can fail may pass.\n"
+pub const few_tries = "Warning: with fewer than 3 tries, a script that can fail may pass.\n"
 
 // The scene's machine has three of the samples as files.
 pub fn with_tool(scene: fn()) {
@@ -95,33 +93,6 @@ test "each step that would have failed is flagged, with exit code 1" with scenar
   expect run_tool("mistakes") == CommandResult { exit_code: 1, stdout }
 }
 
-test "a step that fails only in another order is flagged, and that order can be shown"
-    with scenarios {
-  history = """
-    breaker (2 holes)
-      day 1 06:10  1 lock  ann locks
-      day 1 06:10  1 lock  permit pump opens
-      Still locked by ann.
-
-    Permits still open: pump
-
-    No step failed, out of 4.
-
-    Some crews act in the same minute.
-    """
-  failure = "line 8, day 1 06:10, crew riggers: ed can't open pump: there's no lock on breaker"
-  expect run_tool("race") == CommandResult {
-    exit_code: 1,
-    stdout: "{history} In 20 orders tried, 1 other step failed:\n  {failure} (see --order 2)\n",
-  }
-
-  expect run_tool("race --tries 1")
-    == CommandResult { stdout: "{history} In 1 order tried, no other step failed.\n\n{few_tries}" }
-
-  expect run_tool("race --order 2").stdout.contains("would have failed:\n  {failure}\n")
-  expect run_tool("race --tries 0").exit_code == 2
-}
-
 test "a worker whose handover is refused stays past the shift's end, and is reported once"
     with scenarios {
   stdout = """
@@ -137,101 +108,6 @@ test "a worker whose handover is refused stays past the shift's end, and is repo
 
     """
   expect_flagged("{kept_back}\n  23:30 ann unlocks breaker\n", stdout)
-}
-
-// The fitters borrow the breaker's only hole early in their minute, and the riggers late in theirs.
-// Few orders bring those together.
-const rare_race = """
-  point breaker holes 1
-  point valve holes 2
-  point fuse holes 2
-  point fan holes 2
-  point belt holes 2
-  crew fitters
-    06:00 shift ann
-    07:00 ann locks breaker
-    07:00 ann unlocks breaker
-    07:00 ann locks valve fuse fan belt
-  crew riggers
-    07:00 shift ed, flo, di
-    07:00 ed locks valve fuse fan belt breaker
-    07:00 ed unlocks breaker
-  """
-
-test "a procedure that fails only in a rare order is flagged" with scenarios {
-  run = run_tool("", input: rare_race)
-  expect run.exit_code == 1
-  expect run.stdout.contains("can't lock breaker: its hasp is full (see --order ")
-}
-
-// The script is in both sides so that a failure shows it.
-fn expect_output(script_text: Str, arguments: Str, expected: model.Output) {
-  model.Output { stdout, stderr, exit_code } = expected
-  expect (script_text, run_command(arguments, input: script_text))
-    == (script_text, CommandResult { exit_code, stdout, stderr })
-}
-
-test "a drawn script gets the model's report and exit code" (seed: u64) with scenarios {
-  drawn.Drawn { text, procedure } = drawn.draw(seed, each(drawn.Kind.all))
-  runs = procedure.fixed_orders().map(order => procedure.run(order))
-  with_tool(() => {
-    for order in 1..=2 {
-      for tries in 1..=2 {
-        expected = procedure.output(runs[order - 1], runs[..tries])
-        expect_output(text, "--order {order} --tries {tries}", expected)
-      }
-    }
-  })
-}
-
-test "a drawn script that's cut off after any line is judged by the steps that are left" (seed: u64)
-    with scenarios {
-  drawn.Drawn { text, procedure } = drawn.draw_race(seed, each(drawn.Kind.all))
-  lines = text.lines()
-  with_tool(() => {
-    for kept in 0..lines.size {
-      crews = procedure.crews.map(steps => steps.filter(step => step.line_number <= kept))
-      timed_lines = procedure.timed_lines.filter(line => line.line_number <= kept)
-      left = model.Procedure { ..procedure, crews, timed_lines }
-      runs = left.fixed_orders().map(order => left.run(order))
-      expect_output(lines[..kept].join("\n"), "--tries 2", left.output(runs[0], runs))
-    }
-  })
-}
-
-// The seeds are fixed, since a quick run would draw too few to meet a rare order.
-test "a drawn script passes only if it works in every order" with scenarios {
-  set_time_limit(120s)
-  kind = each(drawn.Kind.all)
-  with_tool(() => {
-    for seed in 0..100 {
-      drawn.Drawn { text, procedure } = drawn.draw_near_miss(u64(seed), kind)
-      exit_code: u8 = if procedure.can_fail() { 1 } else { 0 }
-      expect (text, run_command("", input: text).exit_code) == (text, exit_code)
-    }
-  })
-}
-
-// The model doesn't know how order N is shuffled. So this finds which of the script's orders the
-// command prints for each N, and works out from those all that the search should say.
-test "each order that a report names is the first to give that failure under --order" (
-  seed: u64,
-  shown_order: u8,
-) with scenarios {
-  drawn.Drawn { text, procedure } = drawn.draw_race(seed, each(drawn.Kind.all))
-  possible = procedure.all_orders().map(order => procedure.run(order))
-  with_tool(() => {
-    runs = List.filled_by(25, at => {
-      printed = run_command("--order {at + 1} --tries 1", input: text).stdout
-      run = possible.first_where(run => printed.starts_with(run.report))
-      copy run else panic("no order of this script gives this report:\n{text}\n{printed}")
-    })
-
-    expect_output(text, "", procedure.output(runs[0], runs[..20]))
-    shown = Int(shown_order) % runs.size
-    expect_output(text, "--order {shown + 1}", procedure.output(runs[shown], runs[..20]))
-    expect_output(text, "--tries 25", procedure.output(runs[0], runs))
-  })
 }
 
 test "a report that can't be written exits with 3" with scenarios {
@@ -549,85 +425,6 @@ test "a replacement for two workers signs on to their permit once" with scenario
     Permits still open: motor
 
     No step failed, out of 16.
-
-    """
-  expect_pass(input, stdout)
-}
-
-test "a closing that only works after another crew has signed off is flagged" with scenarios {
-  input = """
-    point breaker holes 3
-    permit motor covers breaker
-    crew fitters
-      06:00 shift ann
-      06:10 ann locks breaker
-      06:20 ann opens motor
-      06:30 ann signs on motor
-      12:00 ann signs off motor
-    crew operations
-      11:00 shift olga
-      12:00 olga closes motor
-    """
-  stdout = """
-    breaker (3 holes)
-      day 1 06:10  1 lock  ann locks
-      day 1 06:20  1 lock  permit motor opens
-      day 1 12:00  1 lock  permit motor closes
-      Still locked by ann.
-
-    permit motor
-      day 1 06:20  0 workers  ann opens
-      day 1 06:30  1 worker   ann signs on
-      day 1 12:00  0 workers  ann signs off
-      day 1 12:00  0 workers  olga closes
-
-    No step failed, out of 7.
-
-    Some crews act in the same minute. In 20 orders tried, 1 other step failed:
-      line 11, day 1 12:00, crew operations: olga can't close motor: it's still in use by ann (see --order 2)
-
-    """
-  expect_flagged(input, stdout)
-}
-
-test "crews that sign on to an open permit in the same minute pass" with scenarios {
-  input = """
-    point breaker holes 3
-    permit motor covers breaker
-    crew fitters
-      06:00 shift ann
-      06:10 ann locks breaker
-      06:20 ann opens motor
-      06:30 ann signs on motor
-      12:00 ann signs off motor
-      12:05 ann closes motor
-    crew electricians
-      06:00 shift eve
-      06:10 eve locks breaker
-      06:30 eve signs on motor
-      12:00 eve signs off motor
-      12:00 eve unlocks breaker
-    """
-  stdout = """
-    breaker (3 holes)
-      day 1 06:10  1 lock   ann locks
-      day 1 06:10  2 locks  eve locks
-      day 1 06:20  2 locks  permit motor opens
-      day 1 12:00  1 lock   eve unlocks
-      day 1 12:05  1 lock   permit motor closes
-      Still locked by ann.
-
-    permit motor
-      day 1 06:20  0 workers  ann opens
-      day 1 06:30  1 worker   ann signs on
-      day 1 06:30  2 workers  eve signs on
-      day 1 12:00  1 worker   ann signs off
-      day 1 12:00  0 workers  eve signs off
-      day 1 12:05  0 workers  ann closes
-
-    No step failed, out of 11.
-
-    Some crews act in the same minute. In 20 orders tried, no other step failed.
 
     """
   expect_pass(input, stdout)
