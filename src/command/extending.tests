@@ -326,3 +326,57 @@ test "an extension is refused if anyone could then work on a point that isn't sa
     """
   expect_flagged(input, stdout)
 }
+
+test "a refused extension names those who lack a lock in sorted order, whoever extends"
+    with scenarios {
+  input = """
+    point breaker holes 2
+    point drain holes 3
+    permit seal covers breaker
+    crew fitters
+      06:00 shift zoe, bo, cy
+      06:10 zoe locks breaker
+      06:10 bo locks breaker
+      06:30 cy opens seal
+      06:35 zoe signs on seal
+      06:35 bo signs on seal
+      09:00 cy extends seal to drain
+      09:05 cy locks drain
+      09:10 cy extends seal to drain
+      09:15 bo locks drain
+      09:20 cy extends seal to drain
+    """
+  stdout = """
+    breaker (2 holes)
+      day 1 06:10  1 lock   zoe locks
+      day 1 06:10  2 locks  bo locks
+      day 1 06:30  2 locks  permit seal opens
+      Still locked by bo, zoe.
+
+    drain (3 holes)
+      day 1 09:00  FAILED   cy can't extend seal to drain (line 11)
+      day 1 09:05  1 lock   cy locks
+      day 1 09:10  FAILED   cy can't extend seal to drain (line 13)
+      day 1 09:15  2 locks  bo locks
+      day 1 09:20  FAILED   cy can't extend seal to drain (line 15)
+      Still locked by bo, cy.
+
+    permit seal
+      day 1 06:30  0 workers  cy opens
+      day 1 06:35  1 worker   zoe signs on
+      day 1 06:35  2 workers  bo signs on
+      day 1 09:00  FAILED     cy can't extend seal to drain (line 11)
+      day 1 09:10  FAILED     cy can't extend seal to drain (line 13)
+      day 1 09:20  FAILED     cy can't extend seal to drain (line 15)
+      Still in use by bo, zoe.
+
+    Permits still open: seal
+
+    3 of 13 steps would have failed:
+      line 11, day 1 09:00, crew fitters: cy can't extend seal to drain: there's no lock on drain
+      line 13, day 1 09:10, crew fitters: cy can't extend seal to drain: bo, zoe are signed on and have no lock on drain
+      line 15, day 1 09:20, crew fitters: cy can't extend seal to drain: zoe is signed on and has no lock on drain
+
+    """
+  expect_flagged(input, stdout)
+}

@@ -64,6 +64,13 @@ test "a name that's written as `valve #2` doesn't drop the rest of its line" wit
   )
 }
 
+test "a name can't start with # after a comma either" with scenarios {
+  expect_mistake(
+    "crew fitters\n  06:00 shift ann\n  18:00 shift bea,#cy for ann\n",
+    "line 3: a name can't start with #, which begins a comment",
+  )
+}
+
 test "signing on to a point is a mistake in the script" with scenarios {
   input = "point breaker holes 3\npermit motor covers breaker\ncrew fitters\n  06:00 shift ann\n"
   expect_mistake(
@@ -157,6 +164,13 @@ test "a `day` line above a `crew` line isn't ignored" with scenarios {
   expect_mistake(
     input,
     "line 10: the `day` line above has no timed line after it. `day` goes below `crew`",
+  )
+}
+
+test "a `day` line above the first `crew` line is reported at its own line" with scenarios {
+  expect_mistake(
+    "point breaker holes 2\nday 2\ncrew fitters\n  06:00 shift ann\n",
+    "line 2: a day has to come after a `crew` line",
   )
 }
 

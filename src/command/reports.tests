@@ -1,5 +1,5 @@
 // The histories, the list of failures and the exit code, for crews that lock and hand over.
-import server/scenarios { CommandResult, start_command }
+import server/scenarios { CommandResult, run_command, start_command, write_file }
 import /src/main { expect_flagged, expect_pass, run_tool, with_tool }
 import /src/samples { handover, kept_back }
 
@@ -85,5 +85,45 @@ test "a report that can't be written exits with 3" with scenarios {
     process = start_command("handover")
     process.close_output()
     expect process.wait_for_exit(1m) == 3
+  })
+}
+
+test "a file that was saved on Windows is rehearsed, and its days line up past day 9"
+    with scenarios {
+  input = """
+    point breaker holes 1
+    permit pump covers breaker
+    crew fitters
+      day 9
+      6:00 shift ann, bo
+      6:05 ann locks breaker breaker
+      6:10 bo locks breaker
+      6:15 bo closes pump
+      6:20 ann opens pump pump
+      day 10
+      0:00 ann unlocks breaker
+    """
+  stdout = """
+    breaker (1 hole)
+      day 9 06:05   1 lock  ann locks
+      day 9 06:05   FAILED  ann can't lock breaker (line 6)
+      day 9 06:10   FAILED  bo can't lock breaker (line 7)
+      day 9 06:20   1 lock  permit pump opens
+      day 10 00:00  FAILED  ann can't unlock breaker (line 11)
+      Still locked by ann.
+
+    Permits still open: pump
+
+    5 of 9 steps would have failed:
+      line 6, day 9 06:05, crew fitters: ann can't lock breaker: they already have a lock on it
+      line 7, day 9 06:10, crew fitters: bo can't lock breaker: its hasp is full
+      line 8, day 9 06:15, crew fitters: bo can't close pump: it isn't open
+      line 9, day 9 06:20, crew fitters: ann can't open pump: it's already open
+      line 11, day 10 00:00, crew fitters: ann can't unlock breaker: it's the last lock, and permit pump is open
+
+    """
+  with_tool(() => {
+    write_file("plan.txt", "\u{feff}{input}\n".replace("\n", "\r\n"))
+    expect run_command("plan.txt") == CommandResult { exit_code: 1, stdout }
   })
 }
