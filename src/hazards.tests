@@ -1,230 +1,229 @@
 import ./orders
 
-// Each of these scripts works in orders 1 and 2. This returns the lines that fail in order 3.
-fn failing_lines(crews: Str) -> List<Int> {
-  plan = script.parse("point breaker holes 3\npermit pump covers breaker\n{crews}")
-  for order in 1..=2 { expect orders.rehearse(plan, order).failures().is_empty() }
-  failed = orders.rehearse(plan, 3).failures().keys()
-  failed.map(id => plan.crews[id.crew].steps[id.step].line_number)
+// A crew whose one worker has its name, and comes on shift at 06:00. Each of the lines is a time
+// and then what that worker does.
+fn crew(name: Str, lines: [Str]) -> Text {
+  timed_lines = lines.map(line => "{line[..5]} {name}{line[5..]}\n")
+  "crew {name}\n06:00 shift {name}\n{timed_lines.join("")}"
 }
 
-const handover = """
-  crew fitters
-    06:00 shift ann, cy
-    06:10 ann locks breaker
-    18:00 shift cy for ann
-  """
+// What the search finds, and the lines whose steps fail in orders 2 and 3. A shuffle can fail by
+// luck, so only the hazard shows that the search found a clash.
+data Findings { hazard: Hazard?, order_2: List<Text>, order_3: List<Text> }
 
-fn borrower(name: Str) -> Text {
-  "\ncrew {name}\n07:00 shift {name}\n18:00 {name} locks breaker\n18:00 {name} unlocks breaker"
+// The script has to work in order 1. The pump's permit doesn't cover the drain, which is declared
+// first, so that its history is the first to be searched.
+fn examine(crews: [Text]) -> Findings {
+  layout = "point drain holes 3\npoint breaker holes 3\npermit pump covers breaker"
+  text = "{layout}\n{crews.join("\n")}"
+  plan = script.parse(text)
+  failing = List.filled_by(3, at => {
+    ids = orders.rehearse(plan, at + 1).failures().keys()
+    ids.map(id => "{text.lines()[plan.crews[id.crew].steps[id.step].line_number - 1]}")
+  })
+
+  expect failing[0] == []
+  Findings { hazard: find(plan), order_2: failing[1], order_3: failing[2] }
 }
+
+// Order 2 has to work too.
+fn Findings.only_in_order_3(self) -> List<Text> {
+  expect @order_2 == []
+  @order_3
+}
+
+// Each pair is a crew's position, and that of a step among the crew's own.
+fn lead_of(steps: [(Size, Size)]) -> Hazard {
+  :lead(steps.map(id => StepId { crew: id.0, step: id.1 }))
+}
+
+const fitters = "crew fitters\n06:00 shift ann, cy\n06:10 ann locks breaker\n18:00 shift cy for ann"
 
 test "a handover fails if other crews can take the last hole between them" {
-  expect failing_lines(handover + borrower("ed")) == []
-  expect failing_lines(handover + borrower("ed") + borrower("flo")) == [6]
+  ed = crew("ed", ["18:00 locks breaker", "18:00 unlocks breaker"])
+  flo = crew("flo", ["18:00 locks breaker", "18:00 unlocks breaker"])
+  expect examine([fitters, ed]).only_in_order_3() == []
+  expect examine([fitters, ed, flo]).only_in_order_3() == ["18:00 shift cy for ann"]
 }
 
 test "two handovers can share one free hole" {
-  plan = script.parse("""
-    point breaker holes 3
-    {handover}
-    crew riggers
-      06:00 shift ed, flo
-      06:10 ed locks breaker
-      18:00 shift flo for ed
-    """)
-  expect find(plan) is none
+  riggers = "crew riggers\n06:00 shift ed, flo\n06:10 ed locks breaker\n18:00 shift flo for ed"
+  expect examine([fitters, riggers]).hazard is none
 }
 
 test "a permit can't open for a moment while another crew has the last lock off" {
-  expect failing_lines("""
-    crew fitters
-      06:00 shift ann
-      06:10 ann locks breaker
-      18:00 ann unlocks breaker
-      18:00 ann locks breaker
-    crew riggers
-      07:00 shift ed
-      18:00 ed opens pump
-      18:00 ed closes pump
-    """)
-    == [10, 11]
+  ann = crew("ann", ["06:10 locks breaker", "18:00 unlocks breaker", "18:00 locks breaker"])
+  ed = crew("ed", ["18:00 opens pump", "18:00 closes pump"])
+  expect examine([ann, ed]).only_in_order_3() == ["18:00 ed opens pump", "18:00 ed closes pump"]
 }
 
 test "two crews can't both count on the other's lock to keep an open permit safe" {
-  expect failing_lines("""
-    crew fitters
-      06:00 shift ann
-      06:10 ann locks breaker
-      06:20 ann opens pump
-      18:00 ann unlocks breaker
-      18:00 ann locks breaker
-    crew riggers
-      07:00 shift ed
-      07:10 ed locks breaker
-      18:00 ed unlocks breaker
-      18:00 ed locks breaker
-    """)
-    == [12, 13]
+  ann = crew("ann", [
+    "06:10 locks breaker",
+    "06:20 opens pump",
+    "18:00 unlocks breaker",
+    "18:00 locks breaker",
+  ])
+  ed = crew("ed", ["07:10 locks breaker", "18:00 unlocks breaker", "18:00 locks breaker"])
+  expect examine([ann, ed]).only_in_order_3()
+    == ["18:00 ed unlocks breaker", "18:00 ed locks breaker"]
 }
 
-test "two crews can't use one permit in the same minute" {
-  start = "crew fitters\n06:00 shift ann\n06:10 ann locks breaker\n18:00 ann opens pump\n"
-  riggers = "crew riggers\n07:00 shift ed\n"
-  painters = "crew painters\n07:00 shift gus\n18:00 gus opens pump"
-  expect failing_lines("{start}{riggers}18:00 ed closes pump\n{painters}").first() == 9
-  expect failing_lines(
-    "{start}18:00 ann closes pump\n{riggers}18:00 ed opens pump\n18:00 ed closes pump"
-  ).first() == 10
+test "two crews can't both open a permit in a minute when a third closes it" {
+  ann = crew("ann", ["06:10 locks breaker", "18:00 opens pump"])
+  ed = crew("ed", ["18:00 closes pump"])
+  gus = crew("gus", ["18:00 opens pump"])
+  expect examine([ann, ed, gus]).only_in_order_3().first() == "18:00 ed closes pump"
 }
 
-// Each of these crews has its own lock on the breaker, and takes the steps at 18:00.
-fn crew_of(name: Str, steps: [Str], earlier: Str = "") -> Text {
-  lines = steps.map(step => "18:00 {name} {step} pump\n").join("")
-  "crew {name}\n06:00 shift {name}\n06:10 {name} locks breaker\n{earlier}\n{lines}"
+test "two crews can't each open and close one permit in the same minute" {
+  ann = crew("ann", ["06:10 locks breaker", "18:00 opens pump", "18:00 closes pump"])
+  ed = crew("ed", ["18:00 opens pump", "18:00 closes pump"])
+  expect examine([ann, ed]).only_in_order_3().first() == "18:00 ed opens pump"
 }
 
 test "nobody can sign on in a minute when another crew closes the permit and opens it again" {
-  expect failing_lines(
-    crew_of("ann", ["closes", "opens"], "07:00 ann opens pump")
-      + crew_of("ed", ["signs on", "signs off"])
-  ) == [13, 14]
+  ann = crew("ann", [
+    "06:10 locks breaker",
+    "07:00 opens pump",
+    "18:00 closes pump",
+    "18:00 opens pump",
+  ])
+  ed = crew("ed", ["06:10 locks breaker", "18:00 signs on pump", "18:00 signs off pump"])
+  expect examine([ann, ed]).only_in_order_3()
+    == ["18:00 ed signs on pump", "18:00 ed signs off pump"]
 }
 
-test "that holds if the signer's crew is listed first, and if the closer has signed off first" {
-  expect failing_lines(
-    crew_of("ed", ["signs on", "signs off"]) + crew_of(
-      "ann",
-      ["signs off", "closes", "opens"],
-      "07:00 ann opens pump\n07:10 ann signs on pump",
-    )
-  ) == [7, 8]
+test "a crew that's listed first can't sign on while another signs off, closes and opens again" {
+  ed = crew("ed", ["06:10 locks breaker", "18:00 signs on pump", "18:00 signs off pump"])
+  ann = crew("ann", [
+    "06:10 locks breaker",
+    "07:00 opens pump",
+    "07:10 signs on pump",
+    "18:00 signs off pump",
+    "18:00 closes pump",
+    "18:00 opens pump",
+  ])
+  expect examine([ed, ann]).only_in_order_3()
+    == ["18:00 ed signs on pump", "18:00 ed signs off pump"]
 }
 
-// Returns what `find` makes of a script that works in order 1.
-fn lead_in(crews: Str) -> Hazard? {
-  plan = script.parse("point breaker holes 3\npermit pump covers breaker\n{crews}")
-  run = orders.rehearse(plan)
-  expect run.failures().is_empty()
-  find(plan)
+test "a sign-on is led ahead of another crew's opening" {
+  ann = crew("ann", ["06:10 locks breaker", "18:00 opens pump"])
+  ed = crew("ed", ["06:10 locks breaker", "18:00 signs on pump"])
+  expect examine([ann, ed]).hazard == lead_of([(1, 2)])
 }
 
-test "a sign-on is led ahead of another crew's opening, and a closing ahead of a sign-off" {
-  expect lead_in(crew_of("ann", ["opens"]) + crew_of("ed", ["signs on"]))
-    == :lead([StepId { crew: 1, step: 2 }])
-  expect lead_in(
-    crew_of("ed", ["signs off"], "08:00 ed signs on pump")
-      + crew_of("ann", ["closes"], "07:00 ann opens pump")
-  ) == :lead([StepId { crew: 1, step: 3 }, StepId { crew: 0, step: 3 }])
+test "a closing is led ahead of another crew's sign-off" {
+  ed = crew("ed", ["06:10 locks breaker", "08:00 signs on pump", "18:00 signs off pump"])
+  ann = crew("ann", ["06:10 locks breaker", "07:00 opens pump", "18:00 closes pump"])
+  expect examine([ed, ann]).hazard == lead_of([(1, 3), (0, 3)])
 }
 
-test "crews can sign on and off an open permit together, and one crew can do it all in a minute" {
-  expect lead_in(
-    crew_of("ann", ["signs on", "signs off"], "07:00 ann opens pump")
-      + crew_of("ed", ["signs on", "signs off", "signs on"])
-  ) is none
-  expect lead_in(crew_of("ann", ["opens", "signs on", "signs off", "closes"]) + crew_of("ed", []))
-    is none
+test "crews can sign on and off an open permit together" {
+  ann = crew("ann", [
+    "06:10 locks breaker",
+    "07:00 opens pump",
+    "18:00 signs on pump",
+    "18:00 signs off pump",
+  ])
+  ed = crew("ed", [
+    "06:10 locks breaker",
+    "18:00 signs on pump",
+    "18:00 signs off pump",
+    "18:00 signs on pump",
+  ])
+  expect examine([ann, ed]).hazard is none
 }
 
-// Each crew takes its steps at 18:00, after the earlier ones, and its one worker has its name.
-fn drain_crew(name: Str, steps: [Str], earlier: [Str] = []) -> Text {
-  lines = earlier.map(step => "07:00 {name} {step}\n") + steps.map(step => "18:00 {name} {step}\n")
-  "crew {name}\n06:00 shift {name}\n{lines.join("")}"
+test "one crew can open a permit, sign on and off and close it, all in a minute" {
+  ann = crew("ann", [
+    "06:10 locks breaker",
+    "18:00 opens pump",
+    "18:00 signs on pump",
+    "18:00 signs off pump",
+    "18:00 closes pump",
+  ])
+  expect examine([ann, crew("ed", ["06:10 locks breaker"])]).hazard is none
 }
 
-// The pump's permit is open at 18:00, and doesn't cover the drain. That's declared first, so its
-// history is the first to be searched.
-fn drain_plan(crews: Str) -> Script {
-  script.parse("""
-    point drain holes 3
-    point breaker holes 3
-    permit pump covers breaker
-    crew operations
-      05:00 shift olga
-      05:00 olga locks breaker
-      05:00 olga opens pump
-    {crews}
-    """)
-}
+// In the tests of extending, the pump's permit is open before any other crew starts.
+const operations =
+  "crew operations\n05:00 shift olga\n05:00 olga locks breaker\n05:00 olga opens pump"
 
-// Returns whether each of orders 1, 2 and 3 works.
-fn working_orders(crews: Str) -> List<Bool> {
-  plan = drain_plan(crews)
-  List.filled_by(3, at => orders.rehearse(plan, at + 1).failures().is_empty())
-}
-
-// A shuffle can fail by luck, so this shows whether the search found the clash.
-fn drain_lead(crews: Str) -> Hazard? {
-  plan = drain_plan(crews)
-  find(plan)
-}
-
-const extends = "extends pump to drain"
+const extends = "18:00 extends pump to drain"
+const extender = crew("ann", ["07:00 locks drain", extends])
 
 test "a permit can't be extended while another crew has the point's last lock off" {
-  crews = drain_crew("ed", ["unlocks drain", "locks drain"], ["locks drain"])
-    + drain_crew("ann", [extends, "closes pump"])
-  expect working_orders(crews) == [true, true, false]
-  expect drain_lead(crews) == :lead([StepId { crew: 1, step: 2 }, StepId { crew: 2, step: 1 }])
+  ed = crew("ed", ["07:00 locks drain", "18:00 unlocks drain", "18:00 locks drain"])
+  found = examine([operations, ed, crew("ann", [extends, "18:00 closes pump"])])
+  expect found.only_in_order_3() == ["18:00 ann extends pump to drain"]
+  expect found.hazard == lead_of([(1, 2), (2, 1)])
 }
 
 test "two crews can't both count on the other's lock at a point that was added earlier" {
-  relocks: List<Str> = ["unlocks drain", "locks drain"]
-  expect drain_lead(
-    drain_crew("ed", relocks, ["locks drain", extends])
-      + drain_crew("ann", relocks, ["locks drain"])
-  ) == :lead([StepId { crew: 1, step: 3 }, StepId { crew: 2, step: 2 }])
+  ed = crew("ed", [
+    "07:00 locks drain",
+    "07:00 extends pump to drain",
+    "18:00 unlocks drain",
+    "18:00 locks drain",
+  ])
+  ann = crew("ann", ["07:00 locks drain", "18:00 unlocks drain", "18:00 locks drain"])
+  expect examine([operations, ed, ann]).hazard == lead_of([(1, 3), (2, 2)])
 }
 
 test "a permit can't be extended in a minute when another crew closes it and opens it again" {
-  crews =
-    drain_crew("ann", [extends], ["locks drain"]) + drain_crew("ed", ["closes pump", "opens pump"])
-  expect working_orders(crews) == [true, true, false]
-  expect drain_lead(crews) == :lead([StepId { crew: 2, step: 1 }, StepId { crew: 1, step: 2 }])
+  found = examine([operations, extender, crew("ed", ["18:00 closes pump", "18:00 opens pump"])])
+  expect found.only_in_order_3() == ["18:00 ann extends pump to drain"]
+  expect found.hazard == lead_of([(2, 1), (1, 2)])
 }
 
 test "a lead allows for what was done to a permit before it was extended to the point" {
-  crews = drain_crew("ann", ["opens pump", extends, "closes pump"], ["locks drain", "closes pump"])
-    + drain_crew("ed", ["opens pump", "closes pump"])
+  ann = crew("ann", [
+    "07:00 locks drain",
+    "07:00 closes pump",
+    "18:00 opens pump",
+    extends,
+    "18:00 closes pump",
+  ])
+  ed = crew("ed", ["18:00 opens pump", "18:00 closes pump"])
 
   // The drain's history only shows that ed opens what ann has closed, but both start by opening it.
-  expect drain_lead(crews) == :lead([StepId { crew: 1, step: 3 }, StepId { crew: 2, step: 1 }])
+  expect examine([operations, ann, ed]).hazard == lead_of([(1, 3), (2, 1)])
 }
 
 test "order 3 fails if another crew can be on a permit with no lock on the added point" {
-  ann = drain_crew("ann", [extends], ["locks drain"])
   ed = each(
-    drain_crew("ed", ["locks drain"], ["locks breaker", "signs on pump"]),
-    drain_crew("ed", ["signs off pump"], ["locks breaker", "signs on pump"]),
-    drain_crew("ed", ["signs on pump", "signs off pump"], ["locks breaker"]),
-    drain_crew("ed", ["unlocks drain", "locks drain"], ["locks breaker drain", "signs on pump"]),
+    crew("ed", ["07:00 locks breaker", "07:00 signs on pump", "18:00 locks drain"]),
+    crew("ed", ["07:00 locks breaker", "07:00 signs on pump", "18:00 signs off pump"]),
+    crew("ed", ["07:00 locks breaker", "18:00 signs on pump", "18:00 signs off pump"]),
+    crew("ed", [
+      "07:00 locks breaker drain",
+      "07:00 signs on pump",
+      "18:00 unlocks drain",
+      "18:00 locks drain",
+    ]),
   )
-  expect working_orders(ed + ann) == [true, false, false]
-  expect drain_lead(ed + ann) == :reversal
+  found = examine([operations, ed, extender])
+  expect found.hazard == :reversal
+  expect found.order_2 != [] and found.order_3 == found.order_2
 }
 
 test "a crew that has locked the point first can sign on and off while a permit is extended" {
-  expect working_orders(
-    drain_crew("ed", ["locks drain", "signs on pump", "signs off pump"], ["locks breaker"])
-      + drain_crew("ann", [extends], ["locks drain"])
-  ) == [true, true, true]
+  ed = crew("ed", [
+    "07:00 locks breaker",
+    "18:00 locks drain",
+    "18:00 signs on pump",
+    "18:00 signs off pump",
+  ])
+  expect examine([operations, ed, extender]).only_in_order_3() == []
 }
 
 // A report says `see --order 3`, so which of several clashes that order shows mustn't change.
 test "a clash at a point is chosen over an earlier one at a permit, unless that has an extension" {
-  borrowers = ["di", "flo", "gus"].map(name => {
-    "crew {name}\n06:00 shift {name}\n19:00 {name} locks drain\n19:00 {name} unlocks drain\n"
-  })
-
-  closer = drain_crew("ed", ["closes pump", "opens pump"])
-  signer = drain_crew("ann", ["signs on pump", "signs off pump"], ["locks drain breaker"])
-  extender = drain_crew("ann", [extends], ["locks drain breaker"])
-  expect drain_lead(signer + closer + borrowers.join("")) == :lead([
-    StepId { crew: 4, step: 1 },
-    StepId { crew: 5, step: 1 },
-    StepId { crew: 3, step: 1 },
-  ])
-  expect drain_lead(extender + closer + borrowers.join(""))
-    == :lead([StepId { crew: 2, step: 1 }, StepId { crew: 1, step: 3 }])
+  signer = crew("ann", ["07:00 locks drain breaker", "18:00 signs on pump", "18:00 signs off pump"])
+  others = [crew("ed", ["18:00 closes pump", "18:00 opens pump"])]
+    + ["di", "flo", "gus"].map(name => crew(name, ["19:00 locks drain", "19:00 unlocks drain"]))
+  expect examine([operations, signer] + others).hazard == lead_of([(4, 1), (5, 1), (3, 1)])
+  expect examine([operations, extender] + others).hazard == lead_of([(2, 1), (1, 2)])
 }
