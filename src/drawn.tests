@@ -10,7 +10,17 @@ const permit_names: List<Text> = ["pump", "motor"]
 
 // Each kind adds to the steps of the one before. They're drawn apart, so that each meets its own
 // rules often.
-pub type Kind = locking | signing | extending
+pub table Kind | verbs: List<Verb> {
+  locking      | locking_verbs
+  signing      | signing_verbs
+  extending    | signing_verbs + [:extend, :extend, :extend]
+}
+
+type Verb = lock | unlock | open | close | sign_on | sign_off | extend
+
+// A verb is listed more than once to be drawn more often.
+const locking_verbs: List<Verb> = [:lock, :lock, :unlock, :unlock, :open, :open, :close]
+const signing_verbs: List<Verb> = locking_verbs + [:close, :sign_on, :sign_on, :sign_on, :sign_off]
 
 table Crew | workers: List<Text> {
   riggers  | ["ed", "flo", "di"]
@@ -102,22 +112,20 @@ fn Draft.new(edit rng: Rng, kind: Kind, crew_count: Int) -> Draft {
 fn Draft.add_isolation(edit self, edit rng: Rng) {
   for crew in copy @crews {
     worker = pick(edit rng, crew.workers)
-    @add_if_allowed(crew, "shift {worker}", :arrive(worker), [worker])
+    @add_if_allowed(crew, :arrive(worker), [worker])
     for point in @world.layout.points.map(point => point.name) {
       if @kind == :extending and rng.below(3) == 0 { continue }
-      @add_if_allowed(crew, "{worker} locks {point}", :lock(worker, point), [worker])
+      @add_if_allowed(crew, :lock(worker, point), [worker])
     }
 
     permit = pick(edit rng, permit_names)
-    @add_if_allowed(crew, "{worker} opens {permit}", :open(worker, permit), [worker])
+    @add_if_allowed(crew, :open(worker, permit), [worker])
     @minute += 1
   }
 }
 
-fn Draft.add_if_allowed(edit self, crew: Crew, words: Str, deed: Deed, roster: [Text]) {
-  if take_steps(edit @world, [deed]) {
-    @lines.push(Line { crew, minute: @minute, words, deeds: [deed], roster: copy roster })
-  }
+fn Draft.add_if_allowed(edit self, crew: Crew, deed: Deed, roster: [Text]) {
+  if take_steps(edit @world, [deed]) { @lines.push(line_of(crew, @minute, [deed], roster)) }
 }
 
 fn Draft.add_line(edit self, edit rng: Rng, mistakes_in_ten: Int) {
@@ -145,18 +153,18 @@ fn Draft.add_burst(edit self, edit rng: Rng) {
 
   roster = copy @lines.last_where(line => line.crew == first.crew)?.roster else []
   for deed in reverse first.deeds {
-    (words, undoing) = match deed {
-      :lock(worker, point) => ("{worker} unlocks {point}", Deed.unlock(worker, point))
-      :unlock(worker, point) => ("{worker} locks {point}", Deed.lock(worker, point))
-      :open(worker, permit) => ("{worker} closes {permit}", Deed.close(worker, permit))
-      :close(worker, permit) => ("{worker} opens {permit}", Deed.open(worker, permit))
-      :sign_on(worker, permit) => ("{worker} signs off {permit}", Deed.sign_off(worker, permit))
-      :sign_off(worker, permit) => ("{worker} signs on {permit}", Deed.sign_on(worker, permit))
+    undoing: Deed = match deed {
+      :lock(worker, point) => :unlock(worker, point)
+      :unlock(worker, point) => :lock(worker, point)
+      :open(worker, permit) => :close(worker, permit)
+      :close(worker, permit) => :open(worker, permit)
+      :sign_on(worker, permit) => :sign_off(worker, permit)
+      :sign_off(worker, permit) => :sign_on(worker, permit)
       :arrive(_) | :leave(_) | :extend(_, _, _) | :hand_over(_, _) => continue
     }
 
     _ = take_steps(edit @world, [undoing])
-    @lines.push(Line { crew: first.crew, minute: @minute, words, deeds: [undoing], roster })
+    @lines.push(line_of(first.crew, @minute, [undoing], roster))
   }
 }
 
@@ -219,39 +227,50 @@ fn draw_line(
   }
 
   worker = pick(edit rng, known)
-  var verbs: List<Str> = ["locks", "locks", "unlocks", "unlocks", "opens", "opens", "closes"]
-  if kind != :locking {
-    verbs.extend(["closes", "signs on", "signs on", "signs on", "signs off"])
+  line_of(crew, minute, draw_deeds(edit rng, pick(edit rng, kind.verbs), worker, layout), roster)
+}
+
+fn draw_deeds(edit rng: Rng, verb: Verb, worker: Text, layout: Layout) -> List<Deed> {
+  points = layout.points.map(point => point.name)
+  match verb {
+    :lock => pick_targets(edit rng, points).map(point => Deed.lock(worker, point))
+    :unlock => pick_targets(edit rng, points).map(point => Deed.unlock(worker, point))
+    :open => pick_targets(edit rng, permit_names).map(permit => Deed.open(worker, permit))
+    :close => pick_targets(edit rng, permit_names).map(permit => Deed.close(worker, permit))
+    :sign_on => pick_targets(edit rng, permit_names).map(permit => Deed.sign_on(worker, permit))
+    :sign_off => pick_targets(edit rng, permit_names).map(permit => Deed.sign_off(worker, permit))
+    :extend => {
+      permit = pick(edit rng, permit_names)
+      pick_targets(edit rng, point_names).map(point => Deed.extend(worker, permit, point))
+    }
   }
+}
 
-  if kind == :extending { verbs.extend(["extends", "extends", "extends"]) }
+// Returns one of the names or two, which may be the same.
+fn pick_targets(edit rng: Rng, names: [Text]) -> List<Text> {
+  List.filled_by(pick(edit rng, [1, 1, 2]), _ => pick(edit rng, names))
+}
 
-  verb = pick(edit rng, verbs)
-  if verb == "extends" {
-    permit = pick(edit rng, permit_names)
-    points = List.filled_by(pick(edit rng, [1, 1, 2]), _ => pick(edit rng, point_names))
-    words = "{worker} extends {permit} to {points.join(" ")}"
-    deeds = points.map(point => Deed.extend(worker, permit, point))
-    return Line { crew, minute, words, deeds, roster }
+// The deeds may only differ in their targets.
+fn line_of(crew: Crew, minute: Int, deeds: [Deed], roster: [Text]) -> Line {
+  targets = deeds.map(deed => wording(deed).1)
+  words = "{wording(deeds[0]).0} {targets.join(" ")}"
+  Line { crew, minute, words, deeds: copy deeds, roster: copy roster }
+}
+
+// Returns the words that come before a deed's target, and that target.
+fn wording(deed: Deed) -> (Text, Text) {
+  match deed {
+    :arrive(worker) => ("shift", worker)
+    :lock(worker, point) => ("{worker} locks", point)
+    :unlock(worker, point) => ("{worker} unlocks", point)
+    :open(worker, permit) => ("{worker} opens", permit)
+    :close(worker, permit) => ("{worker} closes", permit)
+    :sign_on(worker, permit) => ("{worker} signs on", permit)
+    :sign_off(worker, permit) => ("{worker} signs off", permit)
+    :extend(worker, permit, point) => ("{worker} extends {permit} to", point)
+    :leave(_) | :hand_over(_, _) => panic("draw_shift words a whole change of shift")
   }
-
-  choices = if verb is "locks" | "unlocks" {
-    layout.points.map(it => it.name)
-  } else {
-    permit_names
-  }
-
-  targets = List.filled_by(pick(edit rng, [1, 1, 2]), _ => pick(edit rng, choices))
-  deeds = targets.map(target => match verb {
-    "locks" => Deed.lock(worker, target)
-    "unlocks" => Deed.unlock(worker, target)
-    "opens" => Deed.open(worker, target)
-    "signs on" => Deed.sign_on(worker, target)
-    "signs off" => Deed.sign_off(worker, target)
-    else => Deed.close(worker, target)
-  })
-
-  Line { crew, minute, words: "{worker} {verb} {targets.join(" ")}", deeds, roster }
 }
 
 fn draw_shift(edit rng: Rng, crew: Crew, minute: Int, before: [Text], known: [Text]) -> Line {
