@@ -1,5 +1,8 @@
 // Draws scripts at random, each as its text and as the steps that the model takes it to mean.
 // Steps that are drawn blindly nearly all fail, so most are redrawn until the model allows them.
+//
+// Some tests rely on fixed seeds to meet rare cases. A change to the order in which numbers are
+// drawn gives those seeds other scripts, which may not meet them.
 import random { Rng }
 import ./model { Deed, Layout, Permit, Point, Procedure, Step, TimedLine, World }
 
@@ -10,17 +13,21 @@ const permit_names: List<Text> = ["pump", "motor"]
 
 // Each kind adds to the steps of the one before. They're drawn apart, so that each meets its own
 // rules often.
-pub table Kind | verbs: List<Verb> {
-  locking      | locking_verbs
-  signing      | signing_verbs
-  extending    | signing_verbs + [:extend, :extend, :extend]
+pub table Kind | verbs: List<Verb> | holes: List<Int> | coverage: Coverage {
+  locking      | locking_verbs     | [1, 2, 2, 3, 9]  | :any_points
+  signing      | signing_verbs     | [2, 3, 4, 9, 9]  | :any_points
+  extending    | extending_verbs   | [2, 3, 4, 9, 9]  | :one_point
 }
+
+// What the permits cover at first: any of a script's points, or just one of the three.
+type Coverage = any_points | one_point
 
 type Verb = lock | unlock | open | close | sign_on | sign_off | extend
 
 // A verb is listed more than once to be drawn more often.
 const locking_verbs: List<Verb> = [:lock, :lock, :unlock, :unlock, :open, :open, :close]
 const signing_verbs: List<Verb> = locking_verbs + [:close, :sign_on, :sign_on, :sign_on, :sign_off]
+const extending_verbs: List<Verb> = signing_verbs + [:extend, :extend, :extend]
 
 table Crew | workers: List<Text> {
   riggers  | ["ed", "flo", "di"]
@@ -187,17 +194,23 @@ fn pick_some(edit rng: Rng, names: [Text]) -> List<Text> {
 }
 
 fn draw_layout(edit rng: Rng, kind: Kind) -> Layout {
-  holes = if kind == :locking { [1, 2, 2, 3, 9] } else { [2, 3, 4, 9, 9] }
-  var points = pick_some(edit rng, point_names)
-  declared = copy points[..if kind == :extending { 1 } else { points.size }]
-  if kind == :extending {
-    for name in point_names { points.push_unique(name) }
-    rng.shuffle(edit points)
-  }
-
+  (points, coverable) = draw_points(edit rng, kind.coverage)
   Layout {
-    points: points.map(name => Point { name, holes: pick(edit rng, holes) }),
-    permits: permit_names.map(name => Permit { name, covers: pick_some(edit rng, declared) }),
+    points: points.map(name => Point { name, holes: pick(edit rng, kind.holes) }),
+    permits: permit_names.map(name => Permit { name, covers: pick_some(edit rng, coverable) }),
+  }
+}
+
+// Returns the points to declare, and those of them that a permit may start with.
+fn draw_points(edit rng: Rng, coverage: Coverage) -> (List<Text>, List<Text>) {
+  picked = pick_some(edit rng, point_names)
+  match coverage {
+    :any_points => (picked, picked)
+    :one_point => {
+      var points = picked + point_names.filter(name => not picked.has(name))
+      rng.shuffle(edit points)
+      (points, [picked[0]])
+    }
   }
 }
 
