@@ -49,7 +49,7 @@ pub fn parse(input: [u8]) -> Script {
       fail parser.problem("there's a line break here that isn't LF or CR LF")
     }
 
-    parser.read_line(words_of(text.trim_prefix(byte_order_mark)))
+    parser.read_line(text.trim_prefix(byte_order_mark))
   }
 
   Script { site: parser.site, crews: parser.crews }
@@ -63,26 +63,38 @@ fn has_inner_break(line: Str) -> Bool {
     .any(char => char is '\r' | '\u{b}' | '\u{c}' | '\u{85}' | '\u{2028}' | '\u{2029}')
 }
 
-// Returns the words before any comment. After other words, only a # by itself begins one, since
-// `valve #2` may be meant as a name.
-fn words_of(line: Str) -> List<Str> {
-  var words = unicode.words(line)
-  if words.first() is some(first) and first.starts_with("#") { return [] }
-  if words.find("#") is some(at) { words.truncate(at) }
-  words
-}
-
 fn Parser.problem(self, message: Str) -> InvalidScript {
   InvalidScript { line_number: @line_number, message }
 }
 
-fn Parser.read_line(edit self, words: [Str]) {
-  if words.first_where(word => word.starts_with("#")) is some(word) {
+// This and `check_after_comma` are the whole rule for #. A line whose first word starts with # is a
+// comment. After other words, only a # by itself begins one, since `valve #2` may be meant as a
+// name. Any other word that starts with # is refused.
+fn Parser.words_before_comment(self, line: Str) -> List<Str> {
+  from line
+
+  var words = unicode.words(line)
+  at = words.find_where(word => word.starts_with("#")) else return words
+  if at > 0 and words[at] != "#" {
     fail @problem(
-      "a name can't start with #, as {word} does. To write a comment, put a space after the #"
+      "a name can't start with #, as {words[at]} does. To write a comment, put a space after the #"
     )
   }
 
+  words.truncate(at)
+  words
+}
+
+// A `shift` line is also split at its commas, so in `shift bea,#cy` a name starts with # though no
+// word does. That's only refused once the entry is reached, after any mistake that comes before it.
+fn Parser.check_after_comma(self, name: Str) {
+  if name.starts_with("#") {
+    fail @problem("a name can't start with #, which begins a comment")
+  }
+}
+
+fn Parser.read_line(edit self, line: Str) {
+  words = @words_before_comment(line)
   match words {
     [] => {}
     ["point", name, "holes", holes] => @add_point(name, holes)
@@ -100,10 +112,6 @@ fn Parser.read_line(edit self, words: [Str]) {
 fn Parser.check_name(self, name: Str) {
   if name.has(',') or name.char_list().any(char => char.is_unsafe_to_print()) {
     fail @problem("a name can't have a comma or a control character in it")
-  }
-
-  if name.starts_with("#") {
-    fail @problem("a name can't start with #, which begins a comment")
   }
 }
 
@@ -226,6 +234,7 @@ fn Parser.change_shift(edit self, entries: [Str]) -> List<Action> {
 // Makes the worker a member of the latest crew, if they aren't yet.
 fn Parser.enroll(edit self, name: Str) -> Worker {
   @check_name(name)
+  @check_after_comma(name)
   if keywords.has(name) { fail @problem("a worker can't be called `{name}`") }
   if not @crew_of.has(name) { @crew_of[name] = @crew().name }
   @member(name)
