@@ -105,7 +105,7 @@ fn Parser.read_line(edit self, line: Str) {
     ["crew", ..] => fail @problem("expected `crew NAME`")
     ["day", number] => @set_day(number)
     ["day", ..] => fail @problem("expected `day NUMBER`")
-    [time, ..] => @add_steps(time, words[1..])
+    [time, ..] => @add_timed_line(time, words[1..])
   }
 }
 
@@ -155,16 +155,28 @@ fn Parser.set_day(edit self, number: Str) {
 
 fn parse_day(text: Str) -> Day? { Day.of(try text.parse_digits(10)) }
 
-fn Parser.add_steps(edit self, time_text: Str, words: [Str]) {
-  time = Time.parse(@day, time_text) else fail @problem(
-    "expected point, permit, crew, day or a time like 06:30, and not {time_text}"
-  )
+fn Parser.add_timed_line(edit self, time_text: Str, words: [Str]) {
+  time = @next_time(time_text)
+  actions = @read_actions(words)
+  @crew().add_line(time, @line_number, actions)
+  @is_day_unused = false
+}
+
+// Reads the time of the latest crew's next line.
+fn Parser.next_time(self, text: Str) -> Time {
+  time = Time.parse(@day, text)
+    else fail @problem("expected point, permit, crew, day or a time like 06:30, and not {text}")
   if @crews.is_empty() { fail @problem("a step has to come after a `crew` line") }
   if @crew().line_times.last() is some(last) and time < last {
     fail @problem("{time} is before the crew's last step, at {last}. Is a `day` line missing?")
   }
 
-  actions = match words {
+  time
+}
+
+// `words` are those that follow a line's time.
+fn Parser.read_actions(edit self, words: [Str]) -> List<Action> {
+  match words {
     ["shift", "ends"] => @change_shift([])
     ["shift", ..] => @change_shift(words[1..].join(" ").split(',').list())
     [name, "locks", _, ..] => words[2..].map(point => Action.lock(@member(name), @point(point)))
@@ -184,9 +196,6 @@ fn Parser.add_steps(edit self, time_text: Str, words: [Str]) {
       "expected a shift, or a worker who locks, unlocks, opens, closes, signs or extends something"
     )
   }
-
-  @crew().add_line(time, @line_number, actions)
-  @is_day_unused = false
 }
 
 fn Crew.add_line(edit self, time: Time, line_number: Int, actions: [Action]) {
