@@ -150,10 +150,10 @@ fn change_text(layout: Site, action: Action, change: Change) -> Text {
     (_, :open(worker, _)) if change.place is :permit(_) => "{worker} opens"
     (_, :close(worker, _)) if change.place is :permit(_) => "{worker} closes"
     (_, :extend(worker, _, point)) if change.place is :permit(_) =>
-      "{worker} extends it to {layout.points[point].name}"
-    (:opened(permit), _) => "permit {layout.permits[permit].name} opens"
-    (:closed(permit), _) => "permit {layout.permits[permit].name} closes"
-    (:extended(permit), _) => "permit {layout.permits[permit].name} is extended to it"
+      "{worker} extends it to {layout.point_name(point)}"
+    (:opened(permit), _) => "permit {layout.permit_name(permit)} opens"
+    (:closed(permit), _) => "permit {layout.permit_name(permit)} closes"
+    (:extended(permit), _) => "permit {layout.permit_name(permit)} is extended to it"
   }
 }
 
@@ -167,14 +167,14 @@ fn attempt_text(layout: Site, action: Action) -> Text {
   match action {
     :arrive(worker) => "{worker} can't come on shift"
     :leave(worker) => "{worker} can't go off shift"
-    :lock(worker, point) => "{worker} can't lock {layout.points[point].name}"
-    :unlock(worker, point) => "{worker} can't unlock {layout.points[point].name}"
-    :open(worker, permit) => "{worker} can't open {layout.permits[permit].name}"
-    :close(worker, permit) => "{worker} can't close {layout.permits[permit].name}"
+    :lock(worker, point) => "{worker} can't lock {layout.point_name(point)}"
+    :unlock(worker, point) => "{worker} can't unlock {layout.point_name(point)}"
+    :open(worker, permit) => "{worker} can't open {layout.permit_name(permit)}"
+    :close(worker, permit) => "{worker} can't close {layout.permit_name(permit)}"
     :extend(worker, permit, point) =>
-      "{worker} can't extend {layout.permits[permit].name} to {layout.points[point].name}"
-    :sign_on(worker, permit) => "{worker} can't sign on to {layout.permits[permit].name}"
-    :sign_off(worker, permit) => "{worker} can't sign off {layout.permits[permit].name}"
+      "{worker} can't extend {layout.permit_name(permit)} to {layout.point_name(point)}"
+    :sign_on(worker, permit) => "{worker} can't sign on to {layout.permit_name(permit)}"
+    :sign_off(worker, permit) => "{worker} can't sign off {layout.permit_name(permit)}"
     :hand_over(outgoing, replacement) => "{outgoing} can't hand over to {replacement}"
   }
 }
@@ -187,8 +187,8 @@ fn reason_text(layout: Site, refusal: Refusal) -> Text {
     :no_hole_for_replacement(points) => "there's no free hole on {names_of(layout, points)}"
     :own_replacement => "nobody can replace themselves"
     :no_own_lock(_) => "no lock on it carries their tag"
-    :signed_on_to(permit) => "they're signed on to {layout.permits[permit].name}"
-    :last_lock(_, permit) => "it's the last lock, and permit {layout.permits[permit].name} is open"
+    :signed_on_to(permit) => "they're signed on to {layout.permit_name(permit)}"
+    :last_lock(_, permit) => "it's the last lock, and permit {layout.permit_name(permit)} is open"
     :locks_left(points) => "they still have a lock on {names_of(layout, points)}"
     :not_locked(points) => "there's no lock on {names_of(layout, points)}"
     :already_active => "it's already open"
@@ -197,14 +197,14 @@ fn reason_text(layout: Site, refusal: Refusal) -> Text {
     :already_signed_on => "they're already signed on"
     :no_own_locks(points) => "they have no lock on {names_of(layout, points)}"
     :not_signed_on => "they aren't signed on"
-    :already_covered(point) => "it already covers {layout.points[point].name}"
+    :already_covered(point) => "it already covers {layout.point_name(point)}"
     :unprotected([worker], point) =>
-      "{worker} is signed on and has no lock on {layout.points[point].name}"
+      "{worker} is signed on and has no lock on {layout.point_name(point)}"
     :unprotected(workers, point) =>
-      "{workers.join(", ")} are signed on and have no lock on {layout.points[point].name}"
+      "{workers.join(", ")} are signed on and have no lock on {layout.point_name(point)}"
   }
 }
 
 fn names_of(layout: Site, points: [PointId]) -> Text {
-  points.map(point => layout.points[point].name).join(", ")
+  points.map(point => layout.point_name(point)).join(", ")
 }

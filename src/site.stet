@@ -160,6 +160,10 @@ pub fn Site.add_permit(edit self, name: Str, take covers: List<PointId>) -> Perm
   PermitId.at(@permits, @permits.size - 1)
 }
 
+pub fn Site.point_name(self, id: PointId) -> Str { @points[id].name }
+
+pub fn Site.permit_name(self, id: PermitId) -> Str { @permits[id].name }
+
 pub fn Site.lock_counts(self, ids: [PointId]) -> List<LockCount> {
   ids.map(id => LockCount { point: id, count: @points[id].locks.size })
 }
