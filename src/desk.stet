@@ -30,12 +30,22 @@ pub type Action =
   | sign_off(Worker, PermitId)
   | hand_over(outgoing: Worker, replacement: Worker)
 
+// Who takes the action, which in a handover is the outgoing worker.
+pub fn Action.worker(self) -> Str {
+  match self {
+    :arrive(worker) | :leave(worker) | :hand_over(worker, _) => worker
+    :lock(worker, _) | :unlock(worker, _) => worker
+    :open(worker, _) | :close(worker, _) | :extend(worker, _, _) => worker
+    :sign_on(worker, _) | :sign_off(worker, _) => worker
+  }
+}
+
 pub type Event =
   | lock_on(Worker)
   | lock_off(Worker)
   | opened(PermitId)
   | closed(PermitId)
-  | extended(PermitId)
+  | extended(PermitId, PointId)
   | signed_on(Worker)
   | signed_off(Worker)
 
@@ -117,7 +127,8 @@ pub fn perform(action: Action) -> List<Change> {
       }
       :extend(worker, permit, point) => {
         Plant.extend_permit(worker, permit, point)
-        changes_at([point], :extended(permit)) + changes_on(permit, :extended(permit))
+        event = Event.extended(permit, point)
+        changes_at([point], event) + changes_on(permit, event)
       }
       :sign_on(worker, permit) => {
         Plant.sign_on(worker, permit)

@@ -120,7 +120,7 @@ fn permit_clash(minute: [Mark]) -> Clash? {
     else minute.first_where(mark => mark.id.crew != switch.id.crew))
   Clash {
     lead: lead_between(switch, rival),
-    has_extension: minute.any(mark => mark.event is :extended(_)),
+    has_extension: minute.any(mark => mark.event is :extended(_, _)),
   }
 }
 
@@ -169,7 +169,7 @@ fn Tally.count(edit self, event: Event) {
   match event {
     :lock_on(_) => @locks += 1
     :lock_off(_) => @locks -= 1
-    :opened(_) | :extended(_) => @permits += 1
+    :opened(_) | :extended(_, _) => @permits += 1
     :closed(_) => @permits -= 1
     :signed_on(_) | :signed_off(_) => {}
   }

@@ -137,24 +137,34 @@ fn count_text(change: Change) -> Text {
   }
 }
 
+// A point's history and a permit's sheet each have their own words for what's done to a permit.
 fn change_text(layout: Site, action: Action, change: Change) -> Text {
-  match (change.event, action) {
-    (:lock_on(worker), :hand_over(outgoing, _)) => "{worker} locks, taking over from {outgoing}"
-    (:lock_off(worker), :hand_over(_, next)) => "{worker} unlocks, handing over to {next}"
-    (:lock_on(worker), _) => "{worker} locks"
-    (:lock_off(worker), _) => "{worker} unlocks"
-    (:signed_on(worker), :hand_over(last, _)) => "{worker} signs on, taking over from {last}"
-    (:signed_off(worker), :hand_over(_, next)) => "{worker} signs off, handing over to {next}"
-    (:signed_on(worker), _) => "{worker} signs on"
-    (:signed_off(worker), _) => "{worker} signs off"
-    (_, :open(worker, _)) if change.place is :permit(_) => "{worker} opens"
-    (_, :close(worker, _)) if change.place is :permit(_) => "{worker} closes"
-    (_, :extend(worker, _, point)) if change.place is :permit(_) =>
-      "{worker} extends it to {layout.point_name(point)}"
-    (:opened(permit), _) => "permit {layout.permit_name(permit)} opens"
-    (:closed(permit), _) => "permit {layout.permit_name(permit)} closes"
-    (:extended(permit), _) => "permit {layout.permit_name(permit)} is extended to it"
+  match change.event {
+    :lock_on(worker) => "{worker} locks{taking_over(action)}"
+    :lock_off(worker) => "{worker} unlocks{handing_over(action)}"
+    :signed_on(worker) => "{worker} signs on{taking_over(action)}"
+    :signed_off(worker) => "{worker} signs off{handing_over(action)}"
+    :opened(permit) => match change.place {
+      :point(_) => "permit {layout.permit_name(permit)} opens"
+      :permit(_) => "{action.worker()} opens"
+    }
+    :closed(permit) => match change.place {
+      :point(_) => "permit {layout.permit_name(permit)} closes"
+      :permit(_) => "{action.worker()} closes"
+    }
+    :extended(permit, point) => match change.place {
+      :point(_) => "permit {layout.permit_name(permit)} is extended to it"
+      :permit(_) => "{action.worker()} extends it to {layout.point_name(point)}"
+    }
   }
+}
+
+fn taking_over(action: Action) -> Text {
+  if action is :hand_over(outgoing, _) { ", taking over from {outgoing}" } else { "" }
+}
+
+fn handing_over(action: Action) -> Text {
+  if action is :hand_over(_, replacement) { ", handing over to {replacement}" } else { "" }
 }
 
 fn failure_text(plan: Script, id: StepId, refusal: Refusal) -> Text {
