@@ -172,7 +172,7 @@ fn observed() -> Model {
   }
 
   for job in Job.all {
-    if now.permits[permit_id(job)].is_active { model.active.add(job) }
+    if now.permits[permit_id(job)].is_open { model.active.add(job) }
     for point in now.permits[permit_id(job)].covers[job.covers.size..] {
       model.added.add((job, Spot.all[point]))
     }

@@ -31,7 +31,7 @@ fn lines_of(plan: Script, log: [Entry]) -> List<Int> {
 fn are_permitted_points_locked() -> Bool {
   now = Plant.snapshot()
   now.permits.all(permit => {
-    not permit.is_active or permit.covers.all(point => not now.points[point].locks.is_empty())
+    not permit.is_open or permit.covers.all(point => not now.points[point].locks.is_empty())
   })
 }
 

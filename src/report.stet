@@ -13,7 +13,7 @@ pub fn describe(plan: Script, run: Rehearsal, search: Search?) -> Text {
   for at, rows in histories { sections.push(history(run.site.points[at], rows)) }
   for id in sheets.keys().sorted() { sections.push(sheet(run.site.permits[id], sheets[id])) }
 
-  still_open = run.site.permits.filter(permit => permit.is_active).map(permit => permit.name)
+  still_open = run.site.permits.filter(permit => permit.is_open).map(permit => permit.name)
   if not still_open.is_empty() {
     sections.push("Permits still open: {still_open.join(", ")}\n")
   }
@@ -125,7 +125,7 @@ fn points_at_fault(action: Action, refusal: Refusal) -> List<PointId> {
   if action is :lock(_, point) | :unlock(_, point) | :extend(_, _, point) { return [point] }
   match refusal {
     :no_hole_for_replacement(points) | :locks_left(points) | :not_locked(points) => points
-    :no_own_locks(points) => points
+    :own_locks_missing(points) => points
     else => []
   }
 }
@@ -196,16 +196,16 @@ fn reason_text(layout: Site, refusal: Refusal) -> Text {
     :hasp_full(_) => "its hasp is full"
     :no_hole_for_replacement(points) => "there's no free hole on {names_of(layout, points)}"
     :own_replacement => "nobody can replace themselves"
-    :no_own_lock(_) => "no lock on it carries their tag"
+    :no_lock_to_remove(_) => "no lock on it carries their tag"
     :signed_on_to(permit) => "they're signed on to {layout.permit_name(permit)}"
     :last_lock(_, permit) => "it's the last lock, and permit {layout.permit_name(permit)} is open"
     :locks_left(points) => "they still have a lock on {names_of(layout, points)}"
     :not_locked(points) => "there's no lock on {names_of(layout, points)}"
-    :already_active => "it's already open"
-    :not_active => "it isn't open"
+    :already_open => "it's already open"
+    :not_open => "it isn't open"
     :in_use(workers) => "it's still in use by {workers.join(", ")}"
     :already_signed_on => "they're already signed on"
-    :no_own_locks(points) => "they have no lock on {names_of(layout, points)}"
+    :own_locks_missing(points) => "they have no lock on {names_of(layout, points)}"
     :not_signed_on => "they aren't signed on"
     :already_covered(point) => "it already covers {layout.point_name(point)}"
     :unprotected([worker], point) =>

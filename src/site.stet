@@ -14,7 +14,7 @@ pub data Point { name: Text, holes: Holes, locks: Set<Worker> = Set() }
 pub data Permit {
   name: Text,
   covers: List<PointId>,
-  is_active: Bool = false,
+  is_open: Bool = false,
   workers: Set<Worker> = Set(),
 }
 
@@ -39,17 +39,17 @@ pub type Refusal =
   | hasp_full(PointId)
   | own_replacement
   | no_hole_for_replacement(List<PointId>)
-  | no_own_lock(PointId)
+  | no_lock_to_remove(PointId)
   | signed_on_to(PermitId)
   | last_lock(PointId, PermitId)
   | locks_left(List<PointId>)
-  | already_active
-  | not_active
+  | already_open
+  | not_open
   | already_covered(PointId)
   | not_locked(List<PointId>)
   | in_use(List<Worker>)
   | already_signed_on
-  | no_own_locks(List<PointId>)
+  | own_locks_missing(List<PointId>)
   | not_signed_on
   | unprotected(List<Worker>, PointId)
 
@@ -58,19 +58,19 @@ pub type Site {
   pub readonly permits: List<Permit> = [],
   // Each worker comes with what they hold, so a handover needn't search the site.
   pub readonly on_shift: Map<Worker, Holdings> = Map(),
-  // For each point, the positions of the active permits that cover it, so unlocking needn't search.
+  // For each point, the positions of the open permits that cover it, so unlocking needn't search.
   needed_by: List<Set<Size>> = [],
 }
-  // A point that an active permit covers never has zero locks.
+  // A point that an open permit covers never has zero locks.
   claim every permit in @permits {
-    if permit.is_active {
+    if permit.is_open {
       every id in permit.covers { id < @points.size and @points[id].locks.size > 0 }
     }
   }
   // Whoever is signed on to a permit has their own lock on every point of it, and it's open.
   claim every permit in @permits {
     every worker in permit.workers {
-      permit.is_active
+      permit.is_open
         and every id in permit.covers { id < @points.size and @points[id].locks.has(worker) }
     }
   }
@@ -100,7 +100,7 @@ pub type Site {
     every at, before in old @points { identical(@points[at].locks, before.locks) }
   }
   claim every pub method except [open_permit, close_permit] {
-    every id: PermitId, before in (old self).permits { @permits[id].is_active == before.is_active }
+    every id: PermitId, before in (old self).permits { @permits[id].is_open == before.is_open }
   }
   claim every pub method except [sign_on, sign_off, hand_over] {
     every id: PermitId, before in (old self).permits {
@@ -124,7 +124,7 @@ pub type Site {
   claim every worker, held in @on_shift {
     every at in held.permits { at < @permits.size and @permits[at].workers.has(worker) }
   }
-  // Each point's active permits agree with the permits themselves.
+  // Each point's open permits agree with the permits themselves.
   claim @needed_by.size == @points.size
   claim every point, positions in @needed_by {
     every at: Size {
@@ -153,7 +153,7 @@ pub fn Site.add_permit(edit self, name: Str, take covers: List<PointId>) -> Perm
   require not covers.is_empty()
   claim Int(result) == (old @permits).size and @permits.size == Int(result) + 1
   claim @permits[result].name == name and @permits[result].covers == old covers
-  claim not @permits[result].is_active and @permits[result].workers.is_empty()
+  claim not @permits[result].is_open and @permits[result].workers.is_empty()
   claim identical(@points, old @points)
 
   @permits.push(Permit { name, covers })
@@ -233,14 +233,14 @@ pub fn Site.lock(edit self, worker: Worker, id: PointId) fails Refusal {
 
 pub fn Site.unlock(edit self, worker: Worker, id: PointId) fails Refusal {
   spec before = (old self).points[id]
-  spec is_needed = any permit in old @permits { permit.is_active and permit.covers.has(id) }
+  spec is_needed = any permit in old @permits { permit.is_open and permit.covers.has(id) }
   spec is_own = (old @on_shift).has(worker) and before.locks.has(worker)
   spec is_working = any permit in old @permits { works_at(permit, worker, id) }
   claim succeeds == (is_own and not is_working and not (is_needed and before.locks.size == 1))
   claim if not (old @on_shift).has(worker) {
     fails :off_shift(worker)
   } else if not before.locks.has(worker) {
-    fails :no_own_lock(id)
+    fails :no_lock_to_remove(id)
   } else if is_working {
     fails :signed_on_to(permit) and is_first_worked_at(old self, permit, worker, id)
   } else if fails {
@@ -255,9 +255,9 @@ pub fn Site.unlock(edit self, worker: Worker, id: PointId) fails Refusal {
 
   @check_on_shift(worker)
   point = @points[id]
-  if not point.locks.has(worker) { fail Refusal.no_own_lock(id) }
+  if not point.locks.has(worker) { fail Refusal.no_lock_to_remove(id) }
   if @signed_permit_on(id, worker) is some(permit) { fail Refusal.signed_on_to(permit) }
-  if point.locks.size == 1 and @active_permit_on(id) is some(permit) {
+  if point.locks.size == 1 and @permit_needing(id) is some(permit) {
     fail Refusal.last_lock(id, permit)
   }
 
@@ -268,50 +268,50 @@ pub fn Site.unlock(edit self, worker: Worker, id: PointId) fails Refusal {
 pub fn Site.open_permit(edit self, worker: Worker, id: PermitId) fails Refusal {
   spec before = (old self).permits[id]
   spec is_isolated = every point in before.covers { (old self).points[point].locks.size > 0 }
-  claim succeeds == ((old @on_shift).has(worker) and not before.is_active and is_isolated)
+  claim succeeds == ((old @on_shift).has(worker) and not before.is_open and is_isolated)
   claim if not (old @on_shift).has(worker) {
     fails :off_shift(worker)
-  } else if before.is_active {
-    fails :already_active
+  } else if before.is_open {
+    fails :already_open
   } else if fails {
     fails :not_locked(ids)
       and ids == before.covers.filter(point => (old self).points[point].locks.size == 0)
   }
 
-  claim if fails { identical(self, old self) } else { @permits[id].is_active }
+  claim if fails { identical(self, old self) } else { @permits[id].is_open }
   claim same_permits_but_one(old self, self, id)
   claim identical(@points, old @points)
 
   @check_on_shift(worker)
   permit = @permits[id]
-  if permit.is_active { fail Refusal.already_active }
+  if permit.is_open { fail Refusal.already_open }
   unlocked = permit.covers.filter(point => @points[point].locks.is_empty())
   if not unlocked.is_empty() { fail Refusal.not_locked(unlocked) }
   set_need(edit @needed_by, permit.covers, Int(id), true)
-  @permits[id].is_active = true
+  @permits[id].is_open = true
 }
 
 pub fn Site.close_permit(edit self, worker: Worker, id: PermitId) fails Refusal {
   spec before = (old self).permits[id]
-  claim succeeds == ((old @on_shift).has(worker) and before.is_active and before.workers.is_empty())
+  claim succeeds == ((old @on_shift).has(worker) and before.is_open and before.workers.is_empty())
   claim if not (old @on_shift).has(worker) {
     fails :off_shift(worker)
-  } else if not before.is_active {
-    fails :not_active
+  } else if not before.is_open {
+    fails :not_open
   } else if fails {
     fails :in_use(names) and names == before.workers.keys().sorted()
   }
 
-  claim if fails { identical(self, old self) } else { not @permits[id].is_active }
+  claim if fails { identical(self, old self) } else { not @permits[id].is_open }
   claim same_permits_but_one(old self, self, id)
   claim identical(@points, old @points)
 
   @check_on_shift(worker)
   permit = @permits[id]
-  if not permit.is_active { fail Refusal.not_active }
+  if not permit.is_open { fail Refusal.not_open }
   if not permit.workers.is_empty() { fail Refusal.in_use(permit.workers.keys().sorted()) }
   set_need(edit @needed_by, permit.covers, Int(id), false)
-  @permits[id].is_active = false
+  @permits[id].is_open = false
 }
 
 pub fn Site.extend_permit(edit self, worker: Worker, id: PermitId, point: PointId) fails Refusal {
@@ -319,14 +319,14 @@ pub fn Site.extend_permit(edit self, worker: Worker, id: PermitId, point: PointI
   spec locks = (old self).points[point].locks
   claim succeeds
     == ((old @on_shift).has(worker)
-      and before.is_active
+      and before.is_open
       and not before.covers.has(point)
       and locks.size > 0
       and every other in before.workers { locks.has(other) })
   claim if not (old @on_shift).has(worker) {
     fails :off_shift(worker)
-  } else if not before.is_active {
-    fails :not_active
+  } else if not before.is_open {
+    fails :not_open
   } else if before.covers.has(point) {
     fails :already_covered(point)
   } else if locks.size == 0 {
@@ -347,7 +347,7 @@ pub fn Site.extend_permit(edit self, worker: Worker, id: PermitId, point: PointI
 
   @check_on_shift(worker)
   permit = @permits[id]
-  if not permit.is_active { fail Refusal.not_active }
+  if not permit.is_open { fail Refusal.not_open }
   if @needed_by[point].has(Int(id)) { fail Refusal.already_covered(point) }
   if @points[point].locks.is_empty() { fail Refusal.not_locked([point]) }
   lacking = permit.workers.difference(@points[point].locks)
@@ -361,17 +361,17 @@ pub fn Site.sign_on(edit self, worker: Worker, id: PermitId) fails Refusal {
   spec has_locks = every point in before.covers { (old self).points[point].locks.has(worker) }
   claim succeeds
     == ((old @on_shift).has(worker)
-      and before.is_active
+      and before.is_open
       and not before.workers.has(worker)
       and has_locks)
   claim if not (old @on_shift).has(worker) {
     fails :off_shift(worker)
-  } else if not before.is_active {
-    fails :not_active
+  } else if not before.is_open {
+    fails :not_open
   } else if before.workers.has(worker) {
     fails :already_signed_on
   } else if fails {
-    fails :no_own_locks(ids)
+    fails :own_locks_missing(ids)
       and ids == before.covers.filter(point => not (old self).points[point].locks.has(worker))
   }
 
@@ -382,10 +382,10 @@ pub fn Site.sign_on(edit self, worker: Worker, id: PermitId) fails Refusal {
 
   @check_on_shift(worker)
   permit = @permits[id]
-  if not permit.is_active { fail Refusal.not_active }
+  if not permit.is_open { fail Refusal.not_open }
   if permit.workers.has(worker) { fail Refusal.already_signed_on }
   lacking = permit.covers.filter(point => not @points[point].locks.has(worker))
-  if not lacking.is_empty() { fail Refusal.no_own_locks(lacking) }
+  if not lacking.is_empty() { fail Refusal.own_locks_missing(lacking) }
   @permits[id].workers.add(worker)
   @on_shift[worker].permits.add(Int(id))
 }
@@ -650,7 +650,7 @@ fn set_signed(edit permits: [Permit], positions: Set<Size>, worker: Worker, is_s
   }
 }
 
-fn Site.active_permit_on(self, point: PointId) -> PermitId? {
+fn Site.permit_needing(self, point: PointId) -> PermitId? {
   PermitId.at(@permits, try @needed_by[point].keys().min())
 }
 
@@ -709,7 +709,7 @@ spec fn same_but_workers(before: [Permit], after: [Permit]) -> Bool {
   after.size == before.size and every at, permit in before {
     after[at].name == permit.name
       and after[at].covers == permit.covers
-      and after[at].is_active == permit.is_active
+      and after[at].is_open == permit.is_open
   }
 }
 
@@ -729,13 +729,13 @@ spec fn lists_just(ids: [PointId], points: [Point], is_at_fault: fn(Point) -> Bo
     and every at in 1..ids.size { ids[at - 1] < ids[at] }
 }
 
-spec fn needs(permit: Permit, point: Int) -> Bool { permit.is_active and permit.covers.has(point) }
+spec fn needs(permit: Permit, point: Int) -> Bool { permit.is_open and permit.covers.has(point) }
 
-// Says that of the active permits that cover the point, this one was added first.
+// Says that of the open permits that cover the point, this one was added first.
 spec fn is_first_to_need(site: Site, id: PermitId, point: PointId) -> Bool {
   Int(id) < site.permits.size and every other: PermitId, permit in site.permits {
     if Int(other) <= Int(id) {
-      (permit.is_active and permit.covers.has(point)) == (other == id)
+      (permit.is_open and permit.covers.has(point)) == (other == id)
     }
   }
 }

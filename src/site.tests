@@ -20,7 +20,7 @@ test "a hasp takes one lock for each hole" {
 test "a worker can't take off someone else's lock" {
   var (site, breaker) = site_with_breaker()
   site.lock("ann", breaker)
-  expect site.unlock("bo", breaker) fails :no_own_lock(breaker)
+  expect site.unlock("bo", breaker) fails :no_lock_to_remove(breaker)
   expect site.points[breaker].locks == Set.of(["ann"])
 }
 
@@ -42,10 +42,10 @@ test "a permit opens only when every point that it covers is locked" {
   expect site.open_permit("cy", pump) fails :not_locked([breaker, valve])
   site.lock("ann", breaker)
   expect site.open_permit("cy", pump) fails :not_locked([valve])
-  expect site.close_permit("cy", pump) fails :not_active
+  expect site.close_permit("cy", pump) fails :not_open
   site.lock("bo", valve)
   site.open_permit("cy", pump)
-  expect site.open_permit("cy", pump) fails :already_active
+  expect site.open_permit("cy", pump) fails :already_open
 }
 
 test "the last lock stays on until every permit that covers its point is closed" {
@@ -129,7 +129,7 @@ test "where several reasons apply, the first is given" {
   site.lock("ann", valve)
   site.open_permit("ann", pump)
   expect site.lock("ann", valve) fails :already_locked(valve)
-  expect site.unlock("bo", valve) fails :no_own_lock(valve)
+  expect site.unlock("bo", valve) fails :no_lock_to_remove(valve)
   expect site.hand_over("di", "ed") fails :off_shift("di")
   expect site.hand_over("ann", "di") fails :off_shift("di")
 }
@@ -139,13 +139,13 @@ test "a worker signs on only to an open permit, and with their own lock on each 
   valve = site.add_point("valve", 2)
   pump = site.add_permit("pump", [valve, breaker])
   expect site.sign_on("di", pump) fails :off_shift("di")
-  expect site.sign_on("ann", pump) fails :not_active
+  expect site.sign_on("ann", pump) fails :not_open
   for point in [breaker, valve] { site.lock("bo", point) }
   site.open_permit("bo", pump)
   expect site.sign_off("bo", pump) fails :not_signed_on
-  expect site.sign_on("ann", pump) fails :no_own_locks([valve, breaker])
+  expect site.sign_on("ann", pump) fails :own_locks_missing([valve, breaker])
   site.lock("ann", valve)
-  expect site.sign_on("ann", pump) fails :no_own_locks([breaker])
+  expect site.sign_on("ann", pump) fails :own_locks_missing([breaker])
   site.lock("ann", breaker)
   site.sign_on("ann", pump)
   expect site.sign_on("ann", pump) fails :already_signed_on
@@ -222,7 +222,7 @@ test "an open permit is extended to a locked point, which it then covers for goo
   seal = site.add_permit("seal", [drain])
   motor = site.add_permit("motor", [drain])
   expect site.extend_permit("di", seal, drain) fails :off_shift("di")
-  expect site.extend_permit("cy", seal, drain) fails :not_active
+  expect site.extend_permit("cy", seal, drain) fails :not_open
   site.lock("ann", drain)
   for permit in [seal, motor] { site.open_permit("ann", permit) }
   expect site.extend_permit("cy", seal, drain) fails :already_covered(drain)
