@@ -18,8 +18,8 @@ pub data Permit {
   workers: Set<Worker> = Set(),
 }
 
-// The points that a worker has locked, and the positions of the permits that they're signed on to.
-pub data Holdings { points: Set<PointId> = Set(), permits: Set<Size> = Set() }
+// The points that a worker has locked, and the permits that they're signed on to.
+pub data Holdings { points: Set<PointId> = Set(), permits: Set<PermitId> = Set() }
 
 pub data LockCount { point: PointId, count: Size }
 pub data WorkerCount { permit: PermitId, count: Size }
@@ -58,8 +58,8 @@ pub type Site {
   pub readonly permits: List<Permit> = [],
   // Each worker comes with what they hold, so a handover needn't search the site.
   pub readonly on_shift: Map<Worker, Holdings> = Map(),
-  // For each point, the positions of the open permits that cover it, so unlocking needn't search.
-  needed_by: List<Set<Size>> = [],
+  // For each point, the open permits that cover it, so unlocking needn't search.
+  needed_by: List<Set<PermitId>> = [],
 }
   // A point that an open permit covers never has zero locks.
   claim every permit in @permits {
@@ -117,18 +117,22 @@ pub type Site {
   claim every worker, held in @on_shift {
     every id in held.points { id < @points.size and @points[id].locks.has(worker) }
   }
+  // Every permit has an id, so a claim about every id covers them all.
+  claim @permits.size <= 1 << 32
   // Each worker's permits agree with the names on the permits.
-  claim every at, permit in @permits {
-    every worker in permit.workers { @on_shift.has(worker) and @on_shift[worker].permits.has(at) }
+  claim every id: PermitId, permit in @permits {
+    every worker in permit.workers { @on_shift.has(worker) and @on_shift[worker].permits.has(id) }
   }
   claim every worker, held in @on_shift {
-    every at in held.permits { at < @permits.size and @permits[at].workers.has(worker) }
+    every id in held.permits {
+      is_declared(@permits, id) and @permits[id].workers.has(worker)
+    }
   }
   // Each point's open permits agree with the permits themselves.
   claim @needed_by.size == @points.size
-  claim every point, positions in @needed_by {
-    every at: Size {
-      positions.has(at) == (at < @permits.size and needs(@permits[at], point))
+  claim every point, ids in @needed_by {
+    every id: PermitId {
+      ids.has(id) == (is_declared(@permits, id) and needs(@permits[id], point))
     }
   }
 
@@ -287,7 +291,7 @@ pub fn Site.open_permit(edit self, worker: Worker, id: PermitId) fails Refusal {
   if permit.is_open { fail Refusal.already_open }
   unlocked = permit.covers.filter(point => @points[point].locks.is_empty())
   if not unlocked.is_empty() { fail Refusal.not_locked(unlocked) }
-  set_need(edit @needed_by, permit.covers, Int(id), true)
+  set_need(edit @needed_by, permit.covers, id, true)
   @permits[id].is_open = true
 }
 
@@ -310,7 +314,7 @@ pub fn Site.close_permit(edit self, worker: Worker, id: PermitId) fails Refusal 
   permit = @permits[id]
   if not permit.is_open { fail Refusal.not_open }
   if not permit.workers.is_empty() { fail Refusal.in_use(permit.workers.keys().sorted()) }
-  set_need(edit @needed_by, permit.covers, Int(id), false)
+  set_need(edit @needed_by, permit.covers, id, false)
   @permits[id].is_open = false
 }
 
@@ -348,11 +352,11 @@ pub fn Site.extend_permit(edit self, worker: Worker, id: PermitId, point: PointI
   @check_on_shift(worker)
   permit = @permits[id]
   if not permit.is_open { fail Refusal.not_open }
-  if @needed_by[point].has(Int(id)) { fail Refusal.already_covered(point) }
+  if @needed_by[point].has(id) { fail Refusal.already_covered(point) }
   if @points[point].locks.is_empty() { fail Refusal.not_locked([point]) }
   lacking = permit.workers.difference(@points[point].locks)
   if not lacking.is_empty() { fail Refusal.unprotected(lacking.keys().sorted(), point) }
-  @needed_by[point].add(Int(id))
+  @needed_by[point].add(id)
   @permits[id].covers.push(point)
 }
 
@@ -387,7 +391,7 @@ pub fn Site.sign_on(edit self, worker: Worker, id: PermitId) fails Refusal {
   lacking = permit.covers.filter(point => not @points[point].locks.has(worker))
   if not lacking.is_empty() { fail Refusal.own_locks_missing(lacking) }
   @permits[id].workers.add(worker)
-  @on_shift[worker].permits.add(Int(id))
+  @on_shift[worker].permits.add(id)
 }
 
 pub fn Site.sign_off(edit self, worker: Worker, id: PermitId) fails Refusal {
@@ -409,7 +413,7 @@ pub fn Site.sign_off(edit self, worker: Worker, id: PermitId) fails Refusal {
   @check_on_shift(worker)
   if not @permits[id].workers.has(worker) { fail Refusal.not_signed_on }
   @permits[id].workers.swap_remove(worker)
-  @on_shift[worker].permits.swap_remove(Int(id))
+  @on_shift[worker].permits.swap_remove(id)
 }
 
 // The replacement's locks go on and they sign on. Then the outgoing worker signs off, takes their
@@ -527,9 +531,21 @@ fn Site.sign_on_replacement(edit self, outgoing: Worker, replacement: Worker) ->
   claim identical(@points, old @points)
 
   joined = @on_shift[outgoing].permits.difference(@on_shift[replacement].permits)
-  set_signed(edit @permits, joined, replacement, true)
+  for id in joined {
+    invariant same_but_workers(old @permits, @permits)
+    invariant every other: PermitId, before in (old self).permits {
+      if joined.has(other) and not _rest.has(other) {
+        has_joined(before.workers, @permits[other].workers, outgoing, replacement)
+      } else {
+        identical(@permits[other], before)
+      }
+    }
+
+    @permits[id].workers.add(replacement)
+  }
+
   @on_shift[replacement].permits.add_all(joined)
-  in_order(joined).map(at => PermitId.at(@permits, at))
+  in_order(joined)
 }
 
 // The outgoing worker signs off all of their permits, which this returns.
@@ -550,8 +566,20 @@ fn Site.sign_off_outgoing(edit self, outgoing: Worker, replacement: Worker) -> L
   claim identical(@points, old @points)
 
   held = replace(edit @on_shift[outgoing].permits, Set())
-  set_signed(edit @permits, held, outgoing, false)
-  in_order(held).map(at => PermitId.at(@permits, at))
+  for id in held {
+    invariant same_but_workers(old @permits, @permits)
+    invariant every other: PermitId, before in (old self).permits {
+      if held.has(other) and not _rest.has(other) {
+        has_left(before.workers, @permits[other].workers, outgoing)
+      } else {
+        identical(@permits[other], before)
+      }
+    }
+
+    @permits[id].workers.swap_remove(outgoing)
+  }
+
+  in_order(held)
 }
 
 // A handover's last stage. The outgoing worker removes all of their locks and goes off shift.
@@ -594,16 +622,16 @@ fn Site.finish_handover(edit self, outgoing: Worker, replacement: Worker) -> Lis
   in_order(held)
 }
 
-fn in_order(ids: Set<Size>) -> List<Size> {
-  claim every id: Size { result.has(id) == ids.has(id) }
+fn in_order<Id: Ordered + Key + Plain>(ids: Set<Id>) -> List<Id> {
+  claim every id: Id { result.has(id) == ids.has(id) }
   claim every at in 1..result.size { result[at - 1] < result[at] }
 
   ids.keys().sorted()
 }
 
-fn set_need(edit needed_by: [Set<Size>], points: [PointId], permit: Size, is_needed: Bool) {
+fn set_need(edit needed_by: [Set<PermitId>], points: [PointId], permit: PermitId, is_needed: Bool) {
   claim every at, before in old needed_by {
-    every other: Size {
+    every other: PermitId {
       needed_by[at].has(other)
         == if other == permit and points.has(at) { is_needed } else { before.has(other) }
     }
@@ -611,7 +639,7 @@ fn set_need(edit needed_by: [Set<Size>], points: [PointId], permit: Size, is_nee
 
   for done, point in points {
     invariant every at, before in old needed_by {
-      every other: Size {
+      every other: PermitId {
         needed_by[at].has(other)
           == if other == permit and points[..done].has(at) { is_needed } else { before.has(other) }
       }
@@ -621,38 +649,8 @@ fn set_need(edit needed_by: [Set<Size>], points: [PointId], permit: Size, is_nee
   }
 }
 
-fn set_signed(edit permits: [Permit], positions: Set<Size>, worker: Worker, is_signed: Bool) {
-  claim same_but_workers(old permits, permits)
-  claim every at, before in old permits {
-    every other: Worker {
-      permits[at].workers.has(other)
-        == if other == worker and positions.has(at) { is_signed } else { before.workers.has(other) }
-    }
-  }
-
-  for at in positions {
-    invariant every position, before in old permits {
-      every other: Worker {
-        permits[position].workers.has(other)
-          == if other == worker and positions.has(position) and not _rest.has(position) {
-            is_signed
-          } else {
-            before.workers.has(other)
-          }
-      }
-    }
-
-    if is_signed {
-      permits[at].workers.add(worker)
-    } else {
-      permits[at].workers.swap_remove(worker)
-    }
-  }
-}
-
-fn Site.permit_needing(self, point: PointId) -> PermitId? {
-  PermitId.at(@permits, try @needed_by[point].keys().min())
-}
+// Returns the first open permit that covers the point.
+fn Site.permit_needing(self, point: PointId) -> PermitId? { @needed_by[point].keys().min() }
 
 // Returns the first permit that covers the point and that the worker is signed on to.
 fn Site.signed_permit_on(self, point: PointId, worker: Worker) -> PermitId? {
@@ -661,17 +659,17 @@ fn Site.signed_permit_on(self, point: PointId, worker: Worker) -> PermitId? {
     none => every permit in @permits { not works_at(permit, worker, point) }
   }
 
-  PermitId.at(@permits, try least_in_both(@on_shift[worker].permits, @needed_by[point]))
+  least_in_both(@on_shift[worker].permits, @needed_by[point])
 }
 
 // Either set may be huge, so this goes through the smaller.
-fn least_in_both(a: Set<Size>, b: Set<Size>) -> Size? {
+fn least_in_both(a: Set<PermitId>, b: Set<PermitId>) -> PermitId? {
   claim if result is some(least) { a.has(least) and b.has(least) }
-  claim every at in a {
-    if b.has(at) { result is some(least) and least <= at }
+  claim every id in a {
+    if b.has(id) { result is some(least) and least <= id }
   }
 
-  both = if a.size < b.size { a.filter(at => b.has(at)) } else { b.filter(at => a.has(at)) }
+  both = if a.size < b.size { a.filter(id => b.has(id)) } else { b.filter(id => a.has(id)) }
   both.keys().min()
 }
 
@@ -729,12 +727,14 @@ spec fn lists_just(ids: [PointId], points: [Point], is_at_fault: fn(Point) -> Bo
     and every at in 1..ids.size { ids[at - 1] < ids[at] }
 }
 
+spec fn is_declared(permits: [Permit], id: PermitId) -> Bool { Int(id) < permits.size }
+
 spec fn needs(permit: Permit, point: Int) -> Bool { permit.is_open and permit.covers.has(point) }
 
 // Says that of the open permits that cover the point, this one was added first.
 spec fn is_first_to_need(site: Site, id: PermitId, point: PointId) -> Bool {
-  Int(id) < site.permits.size and every other: PermitId, permit in site.permits {
-    if Int(other) <= Int(id) {
+  is_declared(site.permits, id) and every other: PermitId, permit in site.permits {
+    if other <= id {
       (permit.is_open and permit.covers.has(point)) == (other == id)
     }
   }
@@ -746,8 +746,8 @@ spec fn works_at(permit: Permit, worker: Worker, point: Int) -> Bool {
 
 // Says that of the worker's permits that cover the point, this one was added first.
 spec fn is_first_worked_at(site: Site, id: PermitId, worker: Worker, point: PointId) -> Bool {
-  Int(id) < site.permits.size and every other: PermitId, permit in site.permits {
-    if Int(other) <= Int(id) { works_at(permit, worker, point) == (other == id) }
+  is_declared(site.permits, id) and every other: PermitId, permit in site.permits {
+    if other <= id { works_at(permit, worker, point) == (other == id) }
   }
 }
 
