@@ -3,6 +3,8 @@ import server/scenarios { CommandResult, run_command }
 import /src/drawn
 import /src/main { with_tool }
 import /src/model
+import /src/orders
+import /src/script
 
 // The script is in both sides so that a failure shows it.
 fn expect_output(script_text: Str, arguments: Str, expected: model.Output) {
@@ -53,18 +55,21 @@ test "a drawn script passes only if it works in every order" with scenarios {
 }
 
 // The model doesn't know how order N is shuffled. So this finds which of the script's orders the
-// command prints for each N, and works out from those all that the search should say.
-test "each order that a report names is the first to give that failure under --order" (
-  seed: u64,
-  shown_order: u8,
-) with scenarios {
-  drawn.Drawn { text, procedure } = drawn.draw_race(seed, each(drawn.Kind.all))
-  possible = procedure.all_orders().map(order => procedure.run(order))
+// command prints for each N, and works out from those all that the search should say. The report
+// alone can't tell that, since the two steps of `ann closes motor motor` read the same.
+fn expect_orders_named(seed: u64, kind: drawn.Kind, shown_order: u8) {
+  drawn.Drawn { text, procedure } = drawn.draw_race(seed, kind)
+  plan = script.parse(text)
+  possible = procedure.all_orders()
   with_tool(() => {
     runs = List.filled_by(25, at => {
+      order =
+        orders.rehearse(plan, at + 1).log.map(entry => (Int(entry.id.crew), Int(entry.id.step)))
+      expect possible.has(order)
+      run = procedure.run(order)
       printed = run_command("--order {at + 1} --tries 1", input: text).stdout
-      run = possible.first_where(run => printed.starts_with(run.report))
-      copy run else panic("no order of this script gives this report:\n{text}\n{printed}")
+      expect (text, printed.first_bytes(run.report.size)) == (text, run.report[..])
+      run
     })
 
     expect_output(text, "", procedure.output(runs[0], runs[..20]))
@@ -72,4 +77,16 @@ test "each order that a report names is the first to give that failure under --o
     expect_output(text, "--order {shown + 1}", procedure.output(runs[shown], runs[..20]))
     expect_output(text, "--tries 25", procedure.output(runs[0], runs))
   })
+}
+
+test "each order that a report names is the first to give that failure under --order" (
+  seed: u64,
+  shown_order: u8,
+) with scenarios {
+  expect_orders_named(seed, each(drawn.Kind.all), shown_order)
+}
+
+// Orders 1 and 24 of this script print the same history and failure, but for different steps.
+test "a report names the right order when two steps of a line read the same" with scenarios {
+  expect_orders_named(51, :extending, 23)
 }
