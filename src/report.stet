@@ -140,10 +140,22 @@ fn count_text(change: Change) -> Text {
 // A point's history and a permit's sheet each have their own words for what's done to a permit.
 fn change_text(layout: Site, action: Action, change: Change) -> Text {
   match change.event {
-    :lock_on(worker) => "{worker} locks{taking_over(action)}"
-    :lock_off(worker) => "{worker} unlocks{handing_over(action)}"
-    :signed_on(worker) => "{worker} signs on{taking_over(action)}"
-    :signed_off(worker) => "{worker} signs off{handing_over(action)}"
+    :lock_on(worker) => match action {
+      :hand_over(outgoing, _) => "{worker} locks, taking over from {outgoing}"
+      else => "{worker} locks"
+    }
+    :lock_off(worker) => match action {
+      :hand_over(_, replacement) => "{worker} unlocks, handing over to {replacement}"
+      else => "{worker} unlocks"
+    }
+    :signed_on(worker) => match action {
+      :hand_over(outgoing, _) => "{worker} signs on, taking over from {outgoing}"
+      else => "{worker} signs on"
+    }
+    :signed_off(worker) => match action {
+      :hand_over(_, replacement) => "{worker} signs off, handing over to {replacement}"
+      else => "{worker} signs off"
+    }
     :opened(permit) => match change.place {
       :point(_) => "permit {layout.permit_name(permit)} opens"
       :permit(_) => "{action.worker()} opens"
@@ -157,14 +169,6 @@ fn change_text(layout: Site, action: Action, change: Change) -> Text {
       :permit(_) => "{action.worker()} extends it to {layout.point_name(point)}"
     }
   }
-}
-
-fn taking_over(action: Action) -> Text {
-  if action is :hand_over(outgoing, _) { ", taking over from {outgoing}" } else { "" }
-}
-
-fn handing_over(action: Action) -> Text {
-  if action is :hand_over(_, replacement) { ", handing over to {replacement}" } else { "" }
 }
 
 fn failure_text(plan: Script, id: StepId, refusal: Refusal) -> Text {
